@@ -1,0 +1,92 @@
+// Moves the leg through time, a millisecond at a tick, and times the click of each peg that it
+// crosses. A pointer reports in jumps, which would sound like gravel, so the leg has a little
+// weight.
+import ./route { Route }
+import ./row { Place, Row, crosses, leg_length }
+
+// `time` is in microseconds since the bow was made.
+pub data Click { peg: Place, time: Int }
+
+// Speeds are in nanometers a millisecond. At the top one, the whole leg takes a tenth of a second.
+const top_speed = 100_000
+const least_speed = 20
+
+// The share of its distance that each stage of the smoothing passes on in a tick. With three
+// stages, the leg is about a tenth of a second behind the hand.
+const flow = 0.028
+
+// The distance still to go drains through two pools, which even out the pointer's jumps.
+type Smoothing { gathering: F64 = 0.0, moving: F64 = 0.0 }
+
+fn Smoothing.next_speed(edit self, distance_left: Int) -> Place {
+  waiting = F64(distance_left) - @gathering - @moving
+  speed = flow * @moving
+  @moving += flow * @gathering - speed
+  @gathering += flow * (waiting - @gathering)
+  speed.to_int_clamped(least_speed, top_speed)
+}
+
+pub type Bow { pub readonly route: Route, pub readonly time: Int, smoothing: Smoothing }
+
+pub fn Bow.new() -> Bow { Bow { route: Route(0), time: 0, smoothing: Smoothing {} } }
+
+// Tells the bow that the hand has moved. It then owes a click for each peg on the way.
+pub fn Bow.pull(edit self, to: Place) {
+  claim @route.end() == to
+  claim every place: Place {
+    @route.owed(place) == (old @route).owed(place) + Int(crosses(old @route.end(), to, place))
+  }
+
+  if @route.is_done() { @smoothing = Smoothing {} }
+  @route.extend(to)
+}
+
+// Lifts the leg off the wing, and sets it down somewhere else. That crosses nothing.
+pub fn Bow.lift(edit self, to: Place) { @route = Route(to) }
+
+// Follows the hand for a while.
+pub fn Bow.follow(edit self, row: Row, milliseconds: Size) -> List<Click> {
+  claim @route.end() == old @route.end()
+
+  // Each click pays off one crossing of its own peg, and nothing else does.
+  claim every place: Place {
+    result.count(click => click.peg == place)
+      == if row.pegs.has(place) { (old @route).owed(place) - @route.owed(place) } else { 0 }
+  }
+
+  var clicks = List<Click>()
+  for _ in 0..milliseconds {
+    speed = @smoothing.next_speed(@route.length())
+    from = @route.position
+    clicks.append(timed(@route.advance(row, speed), from, @time, speed))
+    @time += 1000
+  }
+
+  clicks
+}
+
+// Moves the leg by itself, at a perfectly steady speed, toward the knee or the hip.
+pub fn Bow.glide(edit self, row: Row, to: Place, speed: Place, milliseconds: Size) -> List<Click> {
+  require @route.is_done() and speed > 0
+  claim @route.is_done()
+  claim every place: Place {
+    result.count(click => click.peg == place)
+      == Int(row.pegs.has(place) and crosses(old @route.position, @route.position, place))
+  }
+
+  from = @route.position
+  reach = speed * milliseconds
+  @route = Route(to.clamp(from - reach, from + reach))
+  clicks = timed(row.crossed(from, @route.position), from, @time, speed)
+  @time += milliseconds * 1000
+  clicks
+}
+
+// Gives each peg the moment at which a leg that left `from` at the time `start` reaches it.
+fn timed(pegs: [Place], from: Place, start: Int, speed: Int) -> List<Click> {
+  claim every place: Place {
+    result.count(click => click.peg == place) == pegs.count(peg => peg == place)
+  }
+
+  pegs.map(peg => Click { peg, time: start + (peg - from).abs() * 1000 / speed })
+}
