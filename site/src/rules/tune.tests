@@ -1,0 +1,21 @@
+fn pitches(text: Str) -> List<Int> { parse(text).notes.map(note => Int(note.pitch)) }
+
+fn timing(text: Str) -> Text {
+  parse(text).notes.map(note => "{note.start}-{note.end}").join(" ")
+}
+
+expect pitches("C D E F G A B C'") == [0, 2, 4, 5, 7, 9, 11, 12]
+expect pitches("ccgg, abc | e’") == [0, 0, 7, 7, 9, 11, 0, 16]
+expect pitches("F# Bb E♭' C'#") == [6, 10, 15, 13]
+expect parse("f# Bb c’").notes.map(note => note.name) == ["F♯", "B♭", "C'"]
+expect pitches("  ").is_empty()
+
+expect timing("C - - D . E") == "0-3 3-4 5-6"
+expect timing(". C . - D") == "1-2 4-5"
+expect timing("C—D…E") == timing("C--D...E")
+
+expect parse("C H") fails Mistake.not_a_note("H")
+expect parse("C #") fails Mistake.not_a_note("#")
+expect parse("Cb") fails Mistake.out_of_range("C♭")
+expect parse("C''") fails Mistake.out_of_range("C''")
+expect parse("- C") fails Mistake.nothing_to_hold
