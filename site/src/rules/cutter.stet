@@ -1,0 +1,80 @@
+// Cuts a row of pegs for a tune. Every beat gets the same length of leg, so a steady stroke keeps
+// the tune's rhythm as well as its intervals.
+import ./pitch { gap_for }
+import ./row { Place, Row, least_gap, leg_length }
+import ./tune { Note, Tune }
+
+pub const beats_on_leg = 16
+
+const beat_length = 580_000
+
+// The leg is bare at each end, so that a hand can get up to speed.
+const run_up = (leg_length - beats_on_leg * beat_length) / 2
+
+// Each note is bare at both ends too, or "C C" would sound like one long C.
+const breath = 45_000
+
+// `ran_off` is the position in the tune of the first note that didn't fit.
+pub data Cut { row: Row, ran_off: Size? }
+
+pub fn fits(note: Note) -> Bool {
+  claim result == (note.end <= 16)
+
+  note.end <= beats_on_leg
+}
+
+fn beat_place(beat: Int) -> Int { run_up + beat * beat_length }
+
+// Whether a place is in a note's own stretch of the leg, and a whole number of its gaps along it.
+spec fn is_peg_of(note: Note, place: Int) -> Bool {
+  first = run_up + note.start * beat_length + breath
+  limit = run_up + note.end * beat_length - breath
+  first <= place <= limit and (place - first) % gap_for(note.pitch) == 0
+}
+
+pub fn cut(tune: Tune) -> Cut {
+  // The row has all the pegs of every note that fits, and no others.
+  claim every place: Place {
+    result.row.pegs.has(place) == any note in tune.notes { fits(note) and is_peg_of(note, place) }
+  }
+
+  // No note is lost without a word, and the one that's named is the first to be lost.
+  claim every i, note in tune.notes { fits(note) == (i < (result.ran_off else tune.notes.size)) }
+  claim if result.ran_off is some(index) { index < tune.notes.size }
+
+  var row = Row()
+  for index, note in tune.notes {
+    invariant every place: Place {
+      row.pegs.has(place) == any done in tune.notes[..index] { is_peg_of(done, place) }
+    }
+
+    if not fits(note) { return Cut { row, ran_off: index } }
+    (first, limit) = (beat_place(note.start) + breath, beat_place(note.end) - breath)
+    cut_run(edit row, first, limit, gap_for(note.pitch))
+  }
+
+  Cut { row, ran_off: none }
+}
+
+// Adds evenly spaced pegs after all that the row has.
+fn cut_run(edit row: Row, first: Place, limit: Place, gap: Int) {
+  proved require first > 0 and gap >= least_gap
+  proved require every peg in row.pegs { peg + least_gap <= first }
+  claim every place: Place {
+    row.pegs.has(place)
+      == ((old row).pegs.has(place) or (first <= place <= limit and (place - first) % gap == 0))
+  }
+
+  var next: Int = first
+  while next <= limit {
+    invariant next >= first and (next - first) % gap == 0
+    invariant every peg in row.pegs { peg + least_gap <= next }
+    invariant every place: Place {
+      is_new = first <= place <= limit and place < next and (place - first) % gap == 0
+      row.pegs.has(place) == ((old row).pegs.has(place) or is_new)
+    }
+
+    _ = row.add(next)
+    next += gap
+  }
+}
