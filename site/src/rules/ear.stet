@@ -1,0 +1,55 @@
+// What a listener makes of the last few seconds of clicks.
+import ./bow { Click }
+
+// `time` is in microseconds. `rate` is in clicks a second, and is 0 for a click on its own.
+pub data Heard { time: Int, rate: F64 }
+
+pub type Sound = silence | one_click | separate_clicks(F64) | rattle(F64) | note(F64)
+
+// These are in microseconds too.
+pub const memory = 5_000_000
+const longest_pause = 1_000_000
+
+pub type Ear { pub readonly recent: List<Heard>, pub readonly total: Int }
+
+pub fn Ear.new() -> Ear { Ear { recent: [], total: 0 } }
+
+// Gives each click its rate, going by the one before it.
+pub fn Ear.hear(edit self, clicks: [Click]) -> List<Heard> {
+  claim result.map(heard => heard.time) == clicks.map(click => click.time)
+  claim @total == old @total + clicks.size
+
+  var fresh = List<Heard>()
+  for click in clicks {
+    heard = Heard { time: click.time, rate: @rate_at(click.time) }
+    @recent.push(heard)
+    fresh.push(heard)
+  }
+
+  @total += clicks.size
+  fresh
+}
+
+fn Ear.rate_at(self, time: Int) -> F64 {
+  last = @recent.last() else return 0.0
+  pause = time - last.time
+  if pause > longest_pause { 0.0 } else { 1_000_000.0 / F64(max(pause, 1)) }
+}
+
+pub fn Ear.forget(edit self, now: Int) { @recent.retain(heard => now - heard.time < memory) }
+
+pub fn Ear.sound(self, now: Int) -> Sound {
+  last = @recent.last() else return :silence
+  if now - last.time > longest_pause { return :silence }
+  if last.rate == 0.0 { return :one_click }
+
+  // One long pause is only the breath between two notes, so it takes two to slow the rate.
+  rate = max(last.rate, @recent.get(@recent.size - 2)?.rate else 0.0)
+  if rate < 16.0 {
+    :separate_clicks(rate)
+  } else if rate < 40.0 {
+    :rattle(rate)
+  } else {
+    :note(rate)
+  }
+}

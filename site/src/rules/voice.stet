@@ -1,0 +1,68 @@
+// Turns clicks into samples. There's no oscillator here: each click is one tap on a wing that rings
+// for a moment, and any pitch comes only from how quickly the taps follow each other.
+import math { tau }
+import ./ear { Heard }
+
+// The clicks of one stretch of time. `start` and `end` are in microseconds.
+pub data Passage { start: Int, end: Int, clicks: List<Heard> }
+
+// One of the ways in which the wing rings. It fades to about a third in `decay` seconds.
+data Mode { hertz: F64, decay: F64, strength: F64 }
+
+const modes = [
+  Mode { hertz: 290.0, decay: 0.0030, strength: 0.24 },
+  Mode { hertz: 640.0, decay: 0.0020, strength: 0.28 },
+  Mode { hertz: 1350.0, decay: 0.0014, strength: 0.30 },
+  Mode { hertz: 2900.0, decay: 0.0007, strength: 0.26 },
+]
+
+const ringing_seconds = 0.025
+
+// The samples run on past the passage's end, so that its last click rings out under the next one.
+pub fn render(passage: Passage, sample_rate: F64) -> List<F32> {
+  taps = taps_of(passage, sample_rate)
+  var samples = List.filled(taps.size, F32(0.0))
+  for mode in modes { ring(edit samples, taps, mode, sample_rate) }
+  samples
+}
+
+fn taps_of(passage: Passage, sample_rate: F64) -> List<F64> {
+  seconds = F64(passage.end - passage.start) / 1_000_000.0 + ringing_seconds
+  var taps = List.filled((seconds * sample_rate).to_int_clamped(), 0.0)
+  for click in passage.clicks {
+    // Fast clicks pile up, so each is softer.
+    force = 1.0 / (1.0 + click.rate / 120.0).sqrt()
+
+    // A tap is shared between two samples, since rounding it to one would roughen high notes.
+    moment = F64(click.time - passage.start) / 1_000_000.0 * sample_rate
+    (index, late) = (moment.floor().to_int_clamped(), moment - moment.floor())
+    taps[index] += force * (1.0 - late)
+    taps[index + 1] += force * late
+  }
+
+  taps
+}
+
+// This is a two-pole resonator, which answers each tap with a fading sine wave.
+fn ring(edit samples: [F32], taps: [F64], mode: Mode, sample_rate: F64) {
+  angle = tau * mode.hertz / sample_rate
+  fade = (-1.0 / (mode.decay * sample_rate)).exp()
+  (gain, feedback) = (mode.strength * angle.sin(), 2.0 * fade * angle.cos())
+  var last = 0.0, before_last = 0.0
+  for i, tap in taps {
+    next = gain * tap + feedback * last - fade * fade * before_last
+    samples[i] += F32(next)
+    before_last = last
+    last = next
+  }
+}
+
+// Frames come unevenly, so sound is scheduled this many seconds ahead.
+const lead = 0.045
+
+// Returns what to add to a passage's start to get its time on the sound card's clock, in seconds.
+// Keeping the last offset joins the passages without a seam, so it changes only when it has to.
+pub fn clock_offset(last_offset: F64?, start: F64, now: F64) -> F64 {
+  if last_offset is some(offset) and now + 0.005 <= start + offset <= now + 0.25 { return offset }
+  now + lead - start
+}
