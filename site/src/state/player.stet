@@ -1,0 +1,33 @@
+// The leg's motion. The picture, the count and the sound all come from the same list of clicks.
+import ../rules/bow { Bow }
+import ../rules/ear { Ear }
+import ../rules/row { Place }
+import ./workshop
+
+var bow = Bow()
+pub var ear = Ear()
+
+pub live position = @bow.route.position
+pub live hand = @bow.route.end()
+pub live now = @bow.time
+pub live sound = @ear.sound(@now)
+
+pub fn pull(to: Place) { @bow.pull(to) }
+
+task keep_time {
+  run while not @bow.route.is_done() or not @ear.recent.is_empty()
+
+  var last_frame = (await Window.next_frame()).floor()
+  loop {
+    frame = (await Window.next_frame()).floor()
+
+    // After a stall, the leg carries on from where it was.
+    advance((frame - last_frame).to_int_clamped(0, 100))
+    last_frame = frame
+  }
+}
+
+fn advance(milliseconds: Size) {
+  _ = @ear.hear(@bow.follow(workshop.row, milliseconds))
+  @ear.forget(@bow.time)
+}

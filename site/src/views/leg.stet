@@ -1,0 +1,56 @@
+// The magnified leg. Its row of pegs runs from (0, 0) to (1000, 0).
+import ../rules/pitch { spell }
+import ../rules/reading { runs }
+import ../rules/row { Row }
+
+pub const nanometers_a_unit = 10_000.0
+
+pub fn units(nanometers: Int) -> F64 { F64(nanometers) / nanometers_a_unit }
+
+// Each letter has its own color, in every octave and everywhere on the page.
+pub fn hue(semitones: Int) -> Int {
+  [2, 16, 30, 42, 52, 105, 145, 178, 200, 222, 268, 312][semitones.floor_mod(12)]
+}
+
+pub view Leg(row: Row) {
+  <Shin/>
+  <path
+    class="thigh"
+    d="""
+      M-30 0H1020C1050-14 1084 0 1082 28C1080 56 1046 62 1016 48C900 40 760 62 600 86
+      C420 112 200 128 60 112C-20 102-78 78-78 42C-78 16-58 0-30 0Z
+      """
+  />
+  <path class="herringbone" d={herringbone()}/>
+  <path
+    class="knee"
+    d="M1030 10C1052 0 1072 12 1070 30C1068 42 1056 47 1044 44C1056 32 1050 16 1030 10Z"
+  />
+  <path class="ridge" d="M-8 1H1008"/>
+  <path class="pegs" d={row.pegs.map(peg => "M{units(peg).to_fixed(2)} 0v-15").join("")}/>
+  for run in runs(row) {
+    (from, to) = (units(run.from), units(run.to))
+    <rect x={from} y="5" width={to - from} height="22" rx="5" fill="hsl({hue(run.pitch)} 90% 76%)"/>
+    if to - from > 24.0 {
+      <text class="note-name" x={(from + to) / 2.0} y="22">{spell(run.pitch)}</text>
+    }
+  }
+}
+
+// The pattern that the jumping muscles make on a grasshopper's thigh.
+fn herringbone() -> Text {
+  List
+    .filled_by(18, i => {
+      depth = 34.0 - 0.15 * F64((i - 4) * (i - 4))
+      "M{i * 42} 36l{depth} {depth}l{-depth} {depth}"
+    })
+    .join("")
+}
+
+view Shin() {
+  <g class="shin" transform="translate(1052 34) rotate(-7.5)">
+    <path class="spines" d={List.filled_by(12, i => "M{-110 - i * 34} 6l-20 17l8-17Z").join("")}/>
+    <path d="M0-12L-540-7Q-550 0-540 7L0 12Z"/>
+    <path d="M-544-6Q-580-22-612-18Q-622-10-610-5Q-576 8-544 6Z"/>
+  </g>
+}

@@ -1,0 +1,28 @@
+.stage { position: relative; cursor: grab; user-select: none; -webkit-user-select: none }
+.stage.held { cursor: grabbing }
+
+#stage { display: block; width: 100%; touch-action: none }
+
+.handle {
+  position: absolute;
+  top: 84%;
+  display: flex;
+  align-items: center;
+  gap: 4px;
+  padding: 8px 12px;
+  border-radius: 99px;
+  background: var(--ivory);
+  box-shadow: 0 3px 10px #0007;
+  color: var(--ink);
+  font-weight: 700;
+  translate: -50% -50%;
+  pointer-events: none;
+}
+
+.held .handle { background: var(--amber) }
+
+/* A phone shows just the middle of the stage, so that it isn't tiny. */
+@media (width < 700px) {
+  #stage { aspect-ratio: 720 / 430 }
+  .handle { top: 88%; gap: 0; padding: 5px 2px; font-size: 0.72rem }
+}

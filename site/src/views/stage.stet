@@ -1,0 +1,73 @@
+// Where the leg is scraped. The wing stays in the middle, and the leg slides under it.
+import browser
+import icons { Icon }
+import ../rules/row { Place, leg_length }
+import ../state/player
+import ../state/workshop
+import ./leg { Leg, nanometers_a_unit, units }
+import ./scenery { Meadow, Wing }
+
+const stage_width = 1200.0
+
+// Which pointer holds the leg, and where they both were when it took hold.
+data Grip { pointer: Int, client_x: F64, place: Place }
+
+var grip: Grip? = none
+
+// The newest finger takes over, so a release that was never reported can't leave the leg stuck.
+fn take_hold(event: PointerEvent) {
+  if event.button != 0 { return }
+  @grip = Grip { pointer: event.id, client_x: event.client_x, place: player.hand }
+}
+
+fn follow(event: PointerEvent) {
+  held = @grip else return
+  if held.pointer != event.id { return }
+  for client_x in path_of(event) {
+    moved = (held.client_x - client_x) / event.width * stage_width * nanometers_a_unit
+    player.pull((F64(held.place) + moved).round().to_int_clamped(0, leg_length))
+  }
+}
+
+// A browser reports one move a frame, and a quick hand may have turned around within it.
+fn path_of(event: PointerEvent) -> List<F64> {
+  raw = browser.event_of(event.handle)?.as<browser.PointerEvent>() else return [event.client_x]
+  moves = raw.get_coalesced_events() catch _ { return [event.client_x] }
+  moves.map(move => move.client_x) + [event.client_x]
+}
+
+fn let_go(event: PointerEvent) {
+  if @grip?.pointer == event.id { @grip = none }
+}
+
+pub view Stage() {
+  live slid = units(player.position)
+
+  <div class="stage" class.held={@grip is not none}>
+    <svg
+      id="stage"
+      viewBox="0 0 1200 430"
+      preserveAspectRatio="xMidYMid slice"
+      role="img"
+      aria-label="A grasshopper's hind leg, magnified, with its pegs against the wing"
+      on.pointerdown={take_hold(event)}
+      on.pointermove={follow(event)}
+      on.pointerup={
+        follow(event)
+        let_go(event)
+      }
+      on.pointercancel={let_go(event)}
+    >
+      <Meadow/>
+      <g class="sliding" transform="translate({(600.0 - @slid).to_fixed(2)} 292)">
+        <Leg row={workshop.row}/>
+      </g>
+      <Wing/>
+    </svg>
+    <div class="handle" style.left="{(1100.0 - @slid) / stage_width * 100.0}%">
+      <Icon name={icons.chevrons_left}/>
+      "Drag"
+      <Icon name={icons.chevrons_right}/>
+    </div>
+  </div>
+}
