@@ -45,6 +45,9 @@ h2 { font-size: 1.45rem }
   box-shadow: 0 10px 30px -14px #10262b99;
 }
 
+.console { display: flex; flex-wrap: wrap; align-items: center; gap: 12px 20px; padding: 12px 22px; background: none }
+
 @media (width < 700px) {
   main { gap: 14px; padding: 12px 10px 32px }
+  .console { gap: 12px 6px; padding: 12px }
 }

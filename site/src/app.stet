@@ -1,4 +1,9 @@
+import ./speaker { Speaker, WebAudio }
+import ./state/player
+import ./views/readout { Readout }
 import ./views/stage { Stage }
+
+with Speaker = WebAudio {}
 
 view Page() {
   <main class="light">
@@ -10,6 +15,12 @@ view Page() {
     </header>
     <section class="fiddle" aria-label="Play">
       <Stage/>
+      <div class="console dark"><Readout/></div>
     </section>
+    if player.audio is :missing {
+      <p class="alert warning" role="alert">
+        "This browser can’t make sound, but you can still watch the clicks."
+      </p>
+    }
   </main>
 }

@@ -1,5 +1,7 @@
 // What the page tests do to the page, and how they read it back.
 import test_tabs { BrowserTab, css, wait }
+import ./rules/voice { Passage }
+import ./speaker { Speaker }
 
 pub const stage = css("#stage")
 
@@ -18,3 +20,21 @@ pub fn slid(tab: BrowserTab) -> Int {
   x = transform.replace("translate(", "").cut(' ').0.to_float() else panic("not a number")
   (600.0 - x).round().to_int_clamped()
 }
+
+pub data Listener { has_sound: Bool = true }
+
+pub Listener is Speaker {
+  fn wake(self) -> Bool { @has_sound }
+  fn play(self, _passage: Passage) {}
+}
+
+// The time of each click that has been sent to the speaker, in microseconds.
+pub fn played() -> List<Int> {
+  Speaker.play.calls.flat_map(call => call.args.passage.clicks.map(click => click.time))
+}
+
+pub fn text_of(tab: BrowserTab, selector: Str) -> Text { tab.texts(css(selector)).join(" ") }
+
+// The pegs of the first tune, counted by hand. A beat has room for 26 of C, 29 of D, 33 of E, 35 of
+// F, 39 of G or 44 of A, and two beats for 84 of G or 56 of C.
+pub const twinkle_pegs = 2 * (26 + 29 + 33 + 35 + 39 + 44) + 84 + 56

@@ -2,15 +2,24 @@
 import ../rules/bow { Bow }
 import ../rules/ear { Ear }
 import ../rules/row { Place }
+import ../rules/voice { Passage }
+import ../speaker { Speaker }
 import ./workshop
+
+pub type Audio = asleep | awake | missing
 
 var bow = Bow()
 pub var ear = Ear()
+pub var audio = Audio.asleep
 
 pub live position = @bow.route.position
 pub live hand = @bow.route.end()
 pub live now = @bow.time
 pub live sound = @ear.sound(@now)
+
+pub fn wake() {
+  @audio = if Speaker.wake() { :awake } else { :missing }
+}
 
 pub fn pull(to: Place) { @bow.pull(to) }
 
@@ -28,6 +37,8 @@ task keep_time {
 }
 
 fn advance(milliseconds: Size) {
-  _ = @ear.hear(@bow.follow(workshop.row, milliseconds))
+  start = @bow.time
+  clicks = @ear.hear(@bow.follow(workshop.row, milliseconds))
+  if not clicks.is_empty() { Speaker.play(Passage { start, end: @bow.time, clicks }) }
   @ear.forget(@bow.time)
 }

@@ -21,6 +21,13 @@
 
 .held .handle { background: var(--amber) }
 
+.wake { position: absolute; inset: 0; display: none; place-content: center; width: 100%; background: #10262b55 }
+.wake span { padding: 12px 20px; border-radius: 99px; background: var(--amber); color: var(--ink); font-weight: 700 }
+
+@media (pointer: coarse) {
+  .wake { display: grid }
+}
+
 /* A phone shows just the middle of the stage, so that it isn't tiny. */
 @media (width < 700px) {
   #stage { aspect-ratio: 720 / 430 }

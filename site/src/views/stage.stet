@@ -17,6 +17,7 @@ var grip: Grip? = none
 // The newest finger takes over, so a release that was never reported can't leave the leg stuck.
 fn take_hold(event: PointerEvent) {
   if event.button != 0 { return }
+  player.wake()
   @grip = Grip { pointer: event.id, client_x: event.client_x, place: player.hand }
 }
 
@@ -37,6 +38,7 @@ fn path_of(event: PointerEvent) -> List<F64> {
 }
 
 fn let_go(event: PointerEvent) {
+  player.wake()
   if @grip?.pointer == event.id { @grip = none }
 }
 
@@ -69,5 +71,11 @@ pub view Stage() {
       "Drag"
       <Icon name={icons.chevrons_right}/>
     </div>
+    // A touch screen allows no sound until a finger has lifted, so a first drag would be silent.
+    if player.audio is :asleep {
+      <button class="plain wake" on.click={player.wake()}>
+        <span>"Tap to wake the grasshopper"</span>
+      </button>
+    }
   </div>
 }

@@ -1,7 +1,8 @@
-import test_tabs { css, open_tab, wait }
-import ../steps { scrape, slid, stage }
+import test_tabs { css, open_blank_tab, open_tab, wait }
+import ../speaker { Speaker }
+import ../steps { Listener, played, scrape, slid, stage, text_of, twinkle_pegs }
 
-with test_tabs
+with test_tabs, Speaker = Listener {}
 
 test "the leg follows a drag from anywhere, and stops at its ends" {
   tab = open_tab("/")
@@ -33,4 +34,39 @@ test "with two fingers down, only the newer one moves the leg" {
   tab.finger_move(stage, 350.0, 330.0, finger: 2)
   wait(1s)
   expect slid(tab) == 50
+}
+
+test "each peg clicks once, whether the stroke is one jump or many steps" {
+  tab = open_tab("/")
+  moves = each(1, 20)
+  tab.point_at(stage, 1100.0, 330.0)
+  tab.pointer_down()
+  for move in 1..=moves {
+    tab.point_at(stage, F64(1100 - move * 1000 / moves), 330.0)
+    wait(50ms)
+  }
+
+  wait(1s)
+  expect played().size == twinkle_pegs
+  expect text_of(tab, "#count strong") == "552 clicks"
+}
+
+test "four strokes between two frames are all heard" {
+  tab = open_tab("/")
+  scrape(tab, [1100.0, 50.0, 1150.0, 50.0, 1150.0])
+  expect played().size == 4 * twinkle_pegs and slid(tab) == 0
+}
+
+test "a touch screen asks for a tap first" {
+  tab = open_blank_tab()
+  tab.add_touch_screen()
+  tab.visit("/")
+  tab.tap("Tap to wake the grasshopper")
+  expect Speaker.wake.calls.size == 1 and not tab.is_visible("Tap to wake the grasshopper")
+}
+
+test "a browser with no sound says so" with Speaker = Listener { has_sound: false } {
+  tab = open_tab("/")
+  scrape(tab, [900.0, 800.0])
+  expect tab.has_text(css(".alert"), "can’t make sound")
 }

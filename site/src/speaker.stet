@@ -1,0 +1,49 @@
+// The way out to the sound card. It's a port so that a test can listen to what the page plays.
+import browser
+import ./rules/voice { Passage, clock_offset, render }
+
+pub port Speaker {
+  // A browser allows sound only after a press, so call this from one. It's false if there's no
+  // sound.
+  wake() -> Bool
+  play(passage: Passage)
+}
+
+pub data WebAudio {}
+
+pub WebAudio is Speaker {
+  fn wake(self) -> Bool { open() }
+  fn play(self, passage: Passage) { schedule(passage) }
+}
+
+var audio: AudioContext? = none
+var last_offset: F64? = none
+
+fn open() -> Bool {
+  if @audio is none and window.supports("AudioContext") { @audio = AudioContext() }
+  context = @audio else return false
+  if context.state is not :running { resume(context) }
+  true
+}
+
+fn schedule(passage: Passage) {
+  context = @audio else return
+  rate = context.sample_rate
+  samples = render(passage, rate)
+  buffer = AudioBuffer(length: samples.size, sample_rate: rate)
+  buffer.copy_to_channel(samples, 0)
+  source = AudioBufferSourceNode(context, buffer: buffer)
+  source.connect(context.destination)
+
+  start = F64(passage.start) / 1_000_000.0
+  offset = clock_offset(@last_offset, start, context.current_time)
+  source.start(start + offset)
+  @last_offset = offset
+}
+
+action resume(context: AudioContext) {
+  overlap if running
+
+  // If the browser refuses, the next press tries again.
+  await context.resume() catch _ {}
+}

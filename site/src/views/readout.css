@@ -1,0 +1,11 @@
+p { display: grid; font-variant-numeric: tabular-nums; white-space: nowrap }
+strong { color: var(--ivory); font: 700 1.35rem / 1.2 var(--font-heading) }
+small { color: #b5ccc0; font-size: 0.85rem }
+#sound { width: 14rem }
+#count { flex: 1 }
+
+@media (width < 700px) {
+  #sound { width: auto }
+  #count { text-align: end }
+  small { font-size: 0.66rem }
+}
