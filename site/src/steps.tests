@@ -38,3 +38,13 @@ pub fn text_of(tab: BrowserTab, selector: Str) -> Text { tab.texts(css(selector)
 // The pegs of the first tune, counted by hand. A beat has room for 26 of C, 29 of D, 33 of E, 35 of
 // F, 39 of G or 44 of A, and two beats for 84 of G or 56 of C.
 pub const twinkle_pegs = 2 * (26 + 29 + 33 + 35 + 39 + 44) + 84 + 56
+
+// Where each piece of a drawn path starts.
+pub fn points(tab: BrowserTab, selector: Str) -> List<(F64, F64)> {
+  path = tab.attribute(css(selector), "d") else ""
+  path.split('M').list().filter_map(piece => {
+    (x, rest) = piece.cut(' ')
+    y = (try rest).cut('v').0.cut('h').0
+    some((try x.to_float(), try y.to_float()))
+  })
+}

@@ -28,7 +28,9 @@ fn Smoothing.next_speed(edit self, distance_left: Int) -> Place {
 
 pub type Bow { pub readonly route: Route, pub readonly time: Int, smoothing: Smoothing }
 
-pub fn Bow.new() -> Bow { Bow { route: Route(0), time: 0, smoothing: Smoothing {} } }
+pub fn Bow.new(position: Place = 0) -> Bow {
+  Bow { route: Route(position), time: 0, smoothing: Smoothing {} }
+}
 
 // Tells the bow that the hand has moved. It then owes a click for each peg on the way.
 pub fn Bow.pull(edit self, to: Place) {

@@ -10,6 +10,10 @@ pub type Sound = silence | one_click | separate_clicks(F64) | rattle(F64) | note
 pub const memory = 5_000_000
 const longest_pause = 1_000_000
 
+// Roughly where people stop counting clicks, and where they start to hear a pitch.
+const slowest_rattle = 16.0
+pub const lowest_note = 40.0
+
 pub type Ear { pub readonly recent: List<Heard>, pub readonly total: Int }
 
 pub fn Ear.new() -> Ear { Ear { recent: [], total: 0 } }
@@ -45,9 +49,9 @@ pub fn Ear.sound(self, now: Int) -> Sound {
 
   // One long pause is only the breath between two notes, so it takes two to slow the rate.
   rate = max(last.rate, @recent.get(@recent.size - 2)?.rate else 0.0)
-  if rate < 16.0 {
+  if rate < slowest_rattle {
     :separate_clicks(rate)
-  } else if rate < 40.0 {
+  } else if rate < lowest_note {
     :rattle(rate)
   } else {
     :note(rate)

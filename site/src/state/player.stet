@@ -1,14 +1,14 @@
 // The leg's motion. The picture, the count and the sound all come from the same list of clicks.
 import ../rules/bow { Bow }
 import ../rules/ear { Ear }
-import ../rules/row { Place }
+import ../rules/row { Place, Row }
 import ../rules/voice { Passage }
 import ../speaker { Speaker }
 import ./workshop
 
 pub type Audio = asleep | awake | missing
 
-var bow = Bow()
+var bow = Bow(start_of(workshop.row))
 pub var ear = Ear()
 pub var audio = Audio.asleep
 
@@ -16,6 +16,9 @@ pub live position = @bow.route.position
 pub live hand = @bow.route.end()
 pub live now = @bow.time
 pub live sound = @ear.sound(@now)
+
+// The leg waits just short of its first peg, where that shows in the magnifying glass.
+fn start_of(row: Row) -> Place { max(0, (row.pegs.first() else 0) - 15_000) }
 
 pub fn wake() {
   @audio = if Speaker.wake() { :awake } else { :missing }

@@ -1,4 +1,4 @@
-p { display: grid; font-variant-numeric: tabular-nums; white-space: nowrap }
+p { display: grid; margin: 0; font-variant-numeric: tabular-nums; white-space: nowrap }
 strong { color: var(--ivory); font: 700 1.35rem / 1.2 var(--font-heading) }
 small { color: #b5ccc0; font-size: 0.85rem }
 #sound { width: 14rem }

@@ -52,6 +52,6 @@ pub view Wing() {
         """
     />
     <path class="scraper" d="M-10 222C160 238 380 240 500 255Q570 264 600 281"/>
-    <text class="caption" x="396" y="170">"wing"</text>
+    <text class="caption" x="726" y="238">"wing"</text>
   </g>
 }

@@ -4,8 +4,11 @@ import icons { Icon }
 import ../rules/row { Place, leg_length }
 import ../state/player
 import ../state/workshop
+import ./grasshopper { Grasshopper }
 import ./leg { Leg, nanometers_a_unit, units }
+import ./lens { Lens }
 import ./scenery { Meadow, Wing }
+import ./song { Song }
 
 const stage_width = 1200.0
 
@@ -61,10 +64,13 @@ pub view Stage() {
       on.pointercancel={let_go(event)}
     >
       <Meadow/>
+      <Song clicks={player.ear.recent} now={player.now}/>
+      <Grasshopper stroke={F64(player.position) / F64(leg_length)}/>
       <g class="sliding" transform="translate({(600.0 - @slid).to_fixed(2)} 292)">
         <Leg row={workshop.row}/>
       </g>
       <Wing/>
+      <Lens/>
     </svg>
     <div class="handle" style.left="{(1100.0 - @slid) / stage_width * 100.0}%">
       <Icon name={icons.chevrons_left}/>

@@ -1,15 +1,16 @@
 import test_tabs { css, open_blank_tab, open_tab, wait }
 import ../speaker { Speaker }
-import ../steps { Listener, played, scrape, slid, stage, text_of, twinkle_pegs }
+import ../steps { Listener, played, points, scrape, slid, stage, text_of, twinkle_pegs }
 
 with test_tabs, Speaker = Listener {}
 
 test "the leg follows a drag from anywhere, and stops at its ends" {
   tab = open_tab("/")
+  expect slid(tab) == 39
   scrape(tab, [900.0, 600.0])
-  expect slid(tab) == 300
+  expect slid(tab) == 339
   scrape(tab, [100.0, 200.0])
-  expect slid(tab) == 200
+  expect slid(tab) == 239
   scrape(tab, [1150.0, 20.0])
   expect slid(tab) == 1000
 }
@@ -22,7 +23,7 @@ test "an interrupted touch lets go of the leg" {
   tab.cancel_touch()
   tab.point_at(stage, 300.0, 330.0)
   wait(1s)
-  expect slid(tab) == 100 and tab.count(css(".held")) == 0
+  expect slid(tab) == 139 and tab.count(css(".held")) == 0
 }
 
 test "with two fingers down, only the newer one moves the leg" {
@@ -33,7 +34,7 @@ test "with two fingers down, only the newer one moves the leg" {
   tab.finger_up()
   tab.finger_move(stage, 350.0, 330.0, finger: 2)
   wait(1s)
-  expect slid(tab) == 50
+  expect slid(tab) == 89
 }
 
 test "each peg clicks once, whether the stroke is one jump or many steps" {
@@ -69,4 +70,20 @@ test "a browser with no sound says so" with Speaker = Listener { has_sound: fals
   tab = open_tab("/")
   scrape(tab, [900.0, 800.0])
   expect tab.has_text(css(".alert"), "can’t make sound")
+}
+
+test "at a crawl, the glass, the song and the words all show the same three clicks" {
+  tab = open_tab("/")
+  expect points(tab, ".big-pegs").map(point => point.0) == [16.5, 37.5, 58.5, 79.6, 100.6]
+  tab.point_at(stage, 900.0, 330.0)
+  tab.pointer_down()
+  for x in [898.0, 896.0, 894.0] {
+    tab.point_at(stage, x, 330.0)
+    wait(500ms)
+  }
+
+  expect played().size == 3
+  expect points(tab, ".big-pegs").count(point => point.0 < 0.0) == 3
+  expect points(tab, ".song path").size == 3
+  expect text_of(tab, "#sound") == "Separate clicks 2 clicks a second"
 }
