@@ -2,6 +2,7 @@ import ./speaker { Speaker, WebAudio }
 import ./state/player
 import ./views/readout { Readout }
 import ./views/stage { Stage }
+import ./views/transport { Transport }
 
 with Speaker = WebAudio {}
 
@@ -15,7 +16,7 @@ view Page() {
     </header>
     <section class="fiddle" aria-label="Play">
       <Stage/>
-      <div class="console dark"><Readout/></div>
+      <div class="console dark"><Readout/><Transport/></div>
     </section>
     if player.audio is :missing {
       <p class="alert warning" role="alert">

@@ -1,33 +1,80 @@
 // The leg's motion. The picture, the count and the sound all come from the same list of clicks.
-import ../rules/bow { Bow }
+import ../rules/bow { Bow, Click }
 import ../rules/ear { Ear }
-import ../rules/row { Place, Row }
+import ../rules/pitch { steady_speed }
+import ../rules/row { Place, Row, leg_length }
 import ../rules/voice { Passage }
 import ../speaker { Speaker }
 import ./workshop
 
 pub type Audio = asleep | awake | missing
 
+pub table Direction | end: Place {
+  forward           | leg_length
+  backward          | 0
+}
+
 var bow = Bow(start_of(workshop.row))
 pub var ear = Ear()
 pub var audio = Audio.asleep
+
+// The steady stroke that the grasshopper is making by itself, if any.
+pub var glide: Direction? = none
+
+// How many semitones faster than concert pitch that stroke is.
+pub var pace = 0
+
+live glide_speed =
+  (F64(steady_speed) * (F64(@pace) / 12.0).exp2()).round().to_int_clamped(1, leg_length)
 
 pub live position = @bow.route.position
 pub live hand = @bow.route.end()
 pub live now = @bow.time
 pub live sound = @ear.sound(@now)
 
-// The leg waits just short of its first peg, where that shows in the magnifying glass.
-fn start_of(row: Row) -> Place { max(0, (row.pegs.first() else 0) - 15_000) }
+// The leg waits this far short of its first peg, where that shows in the magnifying glass.
+const head_start = 15_000
+
+fn start_of(row: Row) -> Place { max(0, (row.pegs.first() else 0) - head_start) }
+
+fn end_of(row: Row) -> Place {
+  min(leg_length, (row.pegs.last() else leg_length) + head_start)
+}
 
 pub fn wake() {
   @audio = if Speaker.wake() { :awake } else { :missing }
 }
 
-pub fn pull(to: Place) { @bow.pull(to) }
+pub fn pull(to: Place) {
+  stop()
+  @bow.pull(to)
+}
+
+pub fn set_pace(semitones: Int) { @pace = semitones }
+
+pub fn start(direction: Direction) {
+  wake()
+  @glide = direction
+}
+
+pub fn stop() { @glide = none }
+
+// Plays on from where the leg is, or from the other end if there's nothing left to play.
+pub action play_or_stop(direction: Direction) {
+  restart if running
+
+  if @glide == direction { return stop() }
+  start(direction)
+
+  // Lifting the leg any sooner would lose the clicks that it still owes the hand.
+  await until @bow.route.is_done()
+  if @glide == direction and workshop.row.crossed(@position, direction.end).is_empty() {
+    @bow.lift(if direction is :forward { start_of(workshop.row) } else { end_of(workshop.row) })
+  }
+}
 
 task keep_time {
-  run while not @bow.route.is_done() or not @ear.recent.is_empty()
+  run while @glide is not none or not @bow.route.is_done() or not @ear.recent.is_empty()
 
   var last_frame = (await Window.next_frame()).floor()
   loop {
@@ -40,8 +87,21 @@ task keep_time {
 }
 
 fn advance(milliseconds: Size) {
-  start = @bow.time
-  clicks = @ear.hear(@bow.follow(workshop.row, milliseconds))
-  if not clicks.is_empty() { Speaker.play(Passage { start, end: @bow.time, clicks }) }
+  before = @bow.time
+  clicks = @ear.hear(move_leg(milliseconds))
+  if not clicks.is_empty() {
+    Speaker.play(Passage { start: before, end: @bow.time, clicks })
+  }
+
   @ear.forget(@bow.time)
+}
+
+fn move_leg(milliseconds: Size) -> List<Click> {
+  if @glide is some(direction) and @bow.route.is_done() {
+    clicks = @bow.glide(workshop.row, direction.end, @glide_speed, milliseconds)
+    if @bow.route.position == direction.end { stop() }
+    return clicks
+  }
+
+  @bow.follow(workshop.row, milliseconds)
 }

@@ -23,6 +23,7 @@ pub view Readout() {
   <p id="sound"><strong>{name}</strong> " " <small>{detail}</small></p>
   <p id="count">
     <strong>{player.ear.total.with_noun("click", "clicks")}</strong>
+    " "
     <small>"One for each peg crossed"</small>
   </p>
 }

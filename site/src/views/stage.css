@@ -1,5 +1,6 @@
 .stage { position: relative; cursor: grab; user-select: none; -webkit-user-select: none }
 .stage.held { cursor: grabbing }
+.stage:focus-visible .handle { outline: 3px solid var(--amber); outline-offset: 3px }
 
 #stage { display: block; width: 100%; touch-action: none }
 

@@ -2,7 +2,7 @@
 import browser
 import icons { Icon }
 import ../rules/row { Place, leg_length }
-import ../state/player
+import ../state/player { Direction }
 import ../state/workshop
 import ./grasshopper { Grasshopper }
 import ./leg { Leg, nanometers_a_unit, units }
@@ -16,11 +16,13 @@ const stage_width = 1200.0
 data Grip { pointer: Int, client_x: F64, place: Place }
 
 var grip: Grip? = none
+var held_key: Direction? = none
 
 // The newest finger takes over, so a release that was never reported can't leave the leg stuck.
 fn take_hold(event: PointerEvent) {
   if event.button != 0 { return }
   player.wake()
+  player.stop()
   @grip = Grip { pointer: event.id, client_x: event.client_x, place: player.hand }
 }
 
@@ -45,10 +47,38 @@ fn let_go(event: PointerEvent) {
   if @grip?.pointer == event.id { @grip = none }
 }
 
+// The tune reads from left to right, so it plays forward when the leg slides left.
+table direction_of(key: Str) -> Direction? {
+  "ArrowLeft"  => :forward
+  "ArrowRight" => :backward
+  else         => none
+}
+
+fn press_key(event: KeyEvent) {
+  direction = direction_of(event.key) else return
+  if event.alt or event.meta { return }
+  event.prevent_default()
+  player.start(direction)
+  @held_key = direction
+}
+
+fn release_key() {
+  if @held_key.take() is not none { player.stop() }
+}
+
 pub view Stage() {
   live slid = units(player.position)
 
-  <div class="stage" class.held={@grip is not none}>
+  <div
+    class="stage"
+    class.held={@grip is not none}
+    tabindex="0"
+    role="application"
+    aria-label="Drag, or hold the left or right arrow key, to scrape the leg"
+    on.keydown={press_key(event)}
+    on.keyup={if direction_of(event.key) == @held_key { release_key() }}
+    on.blur={release_key()}
+  >
     <svg
       id="stage"
       viewBox="0 0 1200 430"

@@ -1,0 +1,74 @@
+import test_tabs { css, open_tab, wait }
+import ../speaker { Speaker }
+import ../steps { Listener, played, scrape, slid, text_of, twinkle_pegs }
+
+with test_tabs, Speaker = Listener {}
+
+const pace = "Speed of the steady stroke"
+
+test "Play sings the tune, and starts again once it has ended" {
+  tab = open_tab("/")
+  tab.click("Play")
+  wait(150ms)
+  expect text_of(tab, "#sound") == "The note C 131 clicks a second"
+  wait(470ms)
+  expect text_of(tab, "#sound") == "The note G 196 clicks a second"
+  wait(5s)
+  expect played().size == twinkle_pegs and text_of(tab, "#sound strong") == "Quiet"
+  tab.click("Play")
+  wait(5s)
+  expect played().size == 2 * twinkle_pegs
+}
+
+test "Backward starts from the last note" {
+  tab = open_tab("/")
+  tab.click("Backward")
+  wait(620ms)
+  expect text_of(tab, "#sound") == "The note D 147 clicks a second"
+  wait(4s)
+  expect played().size == twinkle_pegs and slid(tab) == 0
+}
+
+test "the same pegs are clicks, a rattle or a note, as the stroke speeds up" {
+  tab = open_tab("/")
+  tab.type(pace, "-60")
+  tab.click("Play")
+  wait(1s)
+  expect text_of(tab, "#sound") == "Separate clicks 4 clicks a second"
+  tab.type(pace, "-24")
+  wait(200ms)
+  expect text_of(tab, "#sound") == "A rattle 33 clicks a second"
+  tab.type(pace, "-12")
+  wait(100ms)
+  expect text_of(tab, "#sound") == "The note C 65 clicks a second"
+}
+
+test "stopping and going on neither loses a click nor repeats one" {
+  tab = open_tab("/")
+  tab.click("Play")
+  wait(1s)
+  tab.click("Stop")
+  so_far = played().size
+  wait(1s)
+  expect played().size == so_far
+  tab.click("Play")
+  wait(4s)
+  expect played().size == twinkle_pegs
+}
+
+test "taking hold of the leg stops the steady stroke" {
+  tab = open_tab("/")
+  tab.click("Play")
+  scrape(tab, [500.0])
+  expect tab.is_visible("Play") and played().is_empty()
+}
+
+test "an arrow key scrapes until it's let go, or the focus leaves" {
+  tab = open_tab("/")
+  tab.focus(css(".stage"))
+  tab.key_down("left")
+  wait(1s)
+  if each(true, false) { tab.key_up("left") } else { tab.focus(pace) }
+  wait(1s)
+  expect 280 <= slid(tab) <= 289
+}
