@@ -47,7 +47,10 @@ h2 { font-size: 1.45rem }
 
 .console { display: flex; flex-wrap: wrap; align-items: center; gap: 12px 20px; padding: 12px 22px; background: none }
 
+.workshop { --gap: 10px; padding: 8px 22px 18px; border: 1px solid #e2d8b8; border-radius: 22px; background: #fffdf5 }
+
 @media (width < 700px) {
   main { gap: 14px; padding: 12px 10px 32px }
+  .workshop { padding: 4px 12px 14px }
   .console { gap: 12px 6px; padding: 12px }
 }

@@ -3,6 +3,7 @@ import ./state/player
 import ./views/readout { Readout }
 import ./views/stage { Stage }
 import ./views/transport { Transport }
+import ./views/tune_panel { TunePanel }
 
 with Speaker = WebAudio {}
 
@@ -23,5 +24,6 @@ view Page() {
         "This browser can’t make sound, but you can still watch the clicks."
       </p>
     }
+    <section class="workshop" aria-label="Change the pegs"><TunePanel/></section>
   </main>
 }

@@ -48,3 +48,5 @@ pub fn points(tab: BrowserTab, selector: Str) -> List<(F64, F64)> {
     some((try x.to_float(), try y.to_float()))
   })
 }
+
+pub fn notes_on_leg(tab: BrowserTab) -> Text { text_of(tab, "#stage .note-name") }

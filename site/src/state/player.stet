@@ -59,6 +59,11 @@ pub fn start(direction: Direction) {
 
 pub fn stop() { @glide = none }
 
+pub fn rewind() {
+  stop()
+  @bow.lift(start_of(workshop.row))
+}
+
 // Plays on from where the leg is, or from the other end if there's nothing left to play.
 pub action play_or_stop(direction: Direction) {
   restart if running

@@ -1,0 +1,87 @@
+// Where a tune is written and cut.
+import icons { Icon }
+import ../rules/cutter { Cut, beats_on_leg, fits }
+import ../rules/songbook { Song }
+import ../rules/tune { Mistake, Tune }
+import ../state/composer
+import ../state/workshop
+import ./leg { hue }
+
+pub view TunePanel() {
+  <div class="stack">
+    <div class="row">
+      <span class="muted">"Pick a song, or write your own:"</span>
+      for song in Song.all {
+        <button class="small" on.click={composer.choose(song)}>{song.title}</button>
+      }
+    </div>
+    <form class="writing" on.submit={composer.cut_pegs()}>
+      <input
+        aria-label="Your tune"
+        aria-describedby="verdict notation"
+        placeholder="E D C - E D C -"
+        maxlength="300"
+        autocomplete="off"
+        spellcheck="false"
+        value={composer.text}
+        on.input={composer.write(value)}
+      />
+      <button class="primary" disabled={composer.plan is not :ready(_, _)}>
+        <Icon name={icons.scissors}/>
+        "Cut the pegs"
+      </button>
+    </form>
+    <div class="outcome">
+      if composer.plan is :ready(tune, _) { <Notes tune={tune}/> }
+      <p id="verdict" role="status"><Verdict/></p>
+    </div>
+    <small id="notation" class="muted">
+      "Notes are A to G. F# is sharp, Bb is flat and C' is high. A dash holds a note, and a dot is a rest."
+    </small>
+  </div>
+}
+
+view Notes(tune: Tune) {
+  <ol class="notes" aria-label="The notes of your tune">
+    for i, note in tune.notes key i {
+      if fits(note) {
+        <li style.background-color="hsl({hue(note.pitch)} 90% 76%)">{note.name}</li>
+      } else {
+        <li class="ran-off">{note.name}</li>
+      }
+    }
+  </ol>
+}
+
+view Verdict() {
+  match composer.plan {
+    :blank => "Write a few notes. The leg has room for {beats_on_leg} beats."
+    :unreadable(mistake) => <strong class="danger">{explain(mistake)}</strong>
+    :ready(tune, made) => <Fit tune={tune} made={made}/>
+  }
+}
+
+view Fit(tune: Tune, made: Cut) {
+  is_cut = made.row == workshop.row
+  pegs = made.row.pegs.size.with_noun("peg", "pegs")
+
+  if made.ran_off is some(index) {
+    note = tune.notes[index]
+    <strong class="danger">
+      "Note {index + 1}, {note.name}, {if is_cut { "ran" } else { "will run" }} off the leg."
+    </strong>
+    " It ends on beat {note.end}, and there’s room for {beats_on_leg}."
+  } else if is_cut {
+    "It’s on the leg, in {pegs}. Now scrape it!"
+  } else {
+    "It fits, and will take {pegs}."
+  }
+}
+
+fn explain(mistake: Mistake) -> Text {
+  match mistake {
+    :not_a_note(text) => "“{text}” isn’t a note. Try a letter from A to G."
+    :out_of_range(name) => "{name} is out of reach. The notes go from C up to B'."
+    :nothing_to_hold => "A dash holds the note before it, so start with a note."
+  }
+}

@@ -1,0 +1,61 @@
+import test_tabs { css, open_tab, wait }
+import ../speaker { Speaker }
+import ../steps { Listener, notes_on_leg, played, points, slid, text_of }
+
+with test_tabs, Speaker = Listener {}
+
+test "a typed tune reaches the leg when it's cut, with the gaps of its intervals" {
+  tab = open_tab("/")
+  tab.type("Your tune", "a a'")
+  expect text_of(tab, "#verdict") == "It fits, and will take 131 pegs."
+  expect notes_on_leg(tab) == "C C G G A A G F F E E D D C"
+  tab.press("enter")
+  expect text_of(tab, "#verdict") == "It’s on the leg, in 131 pegs. Now scrape it!"
+  expect notes_on_leg(tab) == "A A'"
+
+  // Forty gaps of the low A are as long as eighty of the high one.
+  xs = points(tab, "#stage .pegs").map(point => point.0)
+  expect xs.size == 131 and (xs[40] - xs[0]).is_near(xs[124] - xs[44], 0.02)
+}
+
+test "the page names the note that ran off, and cuts those before it" {
+  tab = open_tab("/")
+  tab.type("Your tune", "C - - - D - - - E - - - F - . Bb - A")
+  expect text_of(tab, "#verdict strong") == "Note 5, B♭, will run off the leg."
+  tab.click("Cut the pegs")
+  expect text_of(tab, "#verdict")
+    == "Note 5, B♭, ran off the leg. It ends on beat 17, and there’s room for 16."
+  expect text_of(tab, ".ran-off") == "B♭ A" and notes_on_leg(tab) == "C D E F"
+}
+
+test "a tune that can't be read is explained, and isn't cut" {
+  (written, words) = each(
+    ("C H", "“H” isn’t a note"),
+    ("G''", "G'' is out of reach"),
+    ("- C", "start with a note"),
+    (" . ", "Write a few notes"),
+  )
+  tab = open_tab("/")
+  tab.type("Your tune", written)
+  tab.press("enter")
+  expect tab.has_text(css("#verdict"), words) and tab.is_disabled("Cut the pegs")
+  expect notes_on_leg(tab).starts_with("C C G G")
+}
+
+test "every song in the book fits" {
+  tab = open_tab("/")
+  for song in Song.all {
+    tab.click(song.title)
+    expect tab.value("Your tune") == song.notes and tab.has_text(css("#verdict"), "It’s on the leg")
+  }
+}
+
+test "cutting in the middle of a stroke stops it, and goes back to the start in silence" {
+  tab = open_tab("/")
+  tab.click("Play")
+  wait(1s)
+  so_far = played().size
+  tab.click("Ode to Joy")
+  wait(1s)
+  expect played().size == so_far and slid(tab) == 39
+}
