@@ -7,6 +7,9 @@ pub port Speaker {
   // sound.
   wake() -> Bool
   play(passage: Passage)
+
+  // A piano key hums softly, so that it can't be mistaken for the pegs.
+  hum(hertz: F64)
 }
 
 pub data WebAudio {}
@@ -14,6 +17,7 @@ pub data WebAudio {}
 pub WebAudio is Speaker {
   fn wake(self) -> Bool { open() }
   fn play(self, passage: Passage) { schedule(passage) }
+  fn hum(self, hertz: F64) { sound_tone(hertz) }
 }
 
 var audio: AudioContext? = none
@@ -39,6 +43,20 @@ fn schedule(passage: Passage) {
   offset = clock_offset(@last_offset, start, context.current_time)
   source.start(start + offset)
   @last_offset = offset
+}
+
+fn sound_tone(hertz: F64) {
+  context = @audio else return
+  now = context.current_time
+  tone = OscillatorNode(context, frequency: hertz, type: :triangle)
+  volume = GainNode(context)
+  volume.gain.set_value_at_time(0.0, now)
+  volume.gain.linear_ramp_to_value_at_time(0.25, now + 0.02)
+  volume.gain.exponential_ramp_to_value_at_time(0.001, now + 0.6)
+  tone.connect(volume)
+  volume.connect(context.destination)
+  tone.start(now)
+  tone.stop(now + 0.6)
 }
 
 action resume(context: AudioContext) {

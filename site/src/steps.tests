@@ -26,6 +26,7 @@ pub data Listener { has_sound: Bool = true }
 pub Listener is Speaker {
   fn wake(self) -> Bool { @has_sound }
   fn play(self, _passage: Passage) {}
+  fn hum(self, _hertz: F64) {}
 }
 
 // The time of each click that has been sent to the speaker, in microseconds.

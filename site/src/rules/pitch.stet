@@ -44,6 +44,8 @@ pub fn semitones_at(clicks_a_second: F64) -> Int {
 // How many clicks a second a gap makes at the steady stroke.
 pub fn steady_rate(gap: Int) -> F64 { F64(steady_speed) * 1000.0 / F64(gap) }
 
+pub fn is_sharp(pitch: Pitch) -> Bool { pitch % 12 is 1 | 3 | 6 | 8 | 10 }
+
 pub fn letter(semitones: Int) -> Text { names[semitones.floor_mod(12)] }
 
 // The name as it's written in a tune, where a tick marks the upper octave.

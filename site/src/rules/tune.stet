@@ -45,6 +45,27 @@ pub fn parse(text: Str) -> Tune {
   tune
 }
 
+// Takes the last note, hold or rest off a tune, even one that's written without spaces. If the tune
+// can't be read, it takes one character.
+pub fn without_last_step(text: Str) -> Text {
+  beats = beats_in(text)
+  var chars = List<Char>()
+  for char in text.chars { chars.push(char) }
+  while chars.pop() is not none {
+    shorter = chars.map(char => "{char}").join("")
+    if beats is none or (beats_in(shorter) is some(fewer) and beats != fewer) {
+      return shorter.trim()
+    }
+  }
+
+  ""
+}
+
+fn beats_in(text: Str) -> Size? {
+  tune = parse(text) catch _ { return none }
+  tune.beats
+}
+
 // Reads the marks after a letter. A "b" is a flat only after a capital, so "abc" is three notes.
 fn read_note(letter: Char, edit unread: Deque<Char>) -> (Text, Pitch) {
   var semitones = natural(letter) else fail Mistake.not_a_note("{letter}")

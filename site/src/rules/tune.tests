@@ -19,3 +19,9 @@ expect parse("C #") fails Mistake.not_a_note("#")
 expect parse("Cb") fails Mistake.out_of_range("C♭")
 expect parse("C''") fails Mistake.out_of_range("C''")
 expect parse("- C") fails Mistake.nothing_to_hold
+
+expect without_last_step("C D Bb' ") == "C D"
+expect without_last_step("ccgg") == "ccg"
+expect without_last_step("C - -") == "C -"
+expect without_last_step("C é") == "C"
+expect without_last_step("") == ""

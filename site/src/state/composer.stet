@@ -1,7 +1,9 @@
 // The tune that's being written, and what would come of cutting it.
 import ../rules/cutter { Cut, cut }
+import ../rules/pitch { Pitch, gap_for, spell, steady_rate }
 import ../rules/songbook { Song }
-import ../rules/tune { Mistake, Tune, parse }
+import ../rules/tune { Mistake, Tune, parse, without_last_step }
+import ../speaker { Speaker }
 import ./player
 import ./workshop
 
@@ -20,10 +22,15 @@ pub fn write(written: Str) { @text = written }
 
 pub fn append(word: Str) { write("{@text.trim()} {word}".trim()) }
 
-pub fn take_back() {
-  (before, last_word) = @text.trim().cut_last(' ')
-  write(if last_word is none { "" } else { before })
+pub fn add_note(pitch: Pitch) {
+  append(spell(pitch))
+  player.wake()
+
+  // The hum is an octave up, since a small speaker can't play a smooth tone as low as the pegs go.
+  Speaker.hum(2.0 * steady_rate(gap_for(pitch)))
 }
+
+pub fn take_back() { write(without_last_step(@text)) }
 
 pub fn cut_pegs() {
   :ready(_, made) = @plan else return

@@ -6,6 +6,7 @@ import ../rules/tune { Mistake, Tune }
 import ../state/composer
 import ../state/workshop
 import ./leg { hue }
+import ./piano { Piano }
 
 pub view TunePanel() {
   <div class="stack">
@@ -35,6 +36,7 @@ pub view TunePanel() {
       if composer.plan is :ready(tune, _) { <Notes tune={tune}/> }
       <p id="verdict" role="status"><Verdict/></p>
     </div>
+    <Piano/>
     <small id="notation" class="muted">
       "Notes are A to G. F# is sharp, Bb is flat and C' is high. A dash holds a note, and a dot is a rest."
     </small>

@@ -59,3 +59,15 @@ test "cutting in the middle of a stroke stops it, and goes back to the start in 
   wait(1s)
   expect played().size == so_far and slid(tab) == 39
 }
+
+test "the piano writes a tune, and hums without a click" {
+  tab = open_tab("/")
+  for button in ["New tune", "Take back", "A", "Hold", "Rest", "F♯'", "G", "Take back"] {
+    tab.click(button)
+  }
+
+  expect tab.value("Your tune") == "A - . F♯'"
+  expect Speaker.hum.calls.map(call => call.args.hertz.round()) == [440.0, 740.0, 392.0]
+  tab.click("Cut the pegs")
+  expect notes_on_leg(tab) == "A F♯'" and played().is_empty()
+}
