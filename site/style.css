@@ -34,9 +34,7 @@ main > header {
   gap: 2px 24px;
 }
 
-h1, h2 { color: var(--ink) }
-h1 { font-size: clamp(1.7rem, 4vw, 2.4rem); font-style: italic }
-h2 { font-size: 1.45rem }
+h1 { color: var(--ink); font-size: clamp(1.7rem, 4vw, 2.4rem); font-style: italic }
 
 .fiddle {
   overflow: hidden;
@@ -48,6 +46,7 @@ h2 { font-size: 1.45rem }
 .console { display: flex; flex-wrap: wrap; align-items: center; gap: 12px 20px; padding: 12px 22px; background: none }
 
 .workshop { --gap: 10px; padding: 8px 22px 18px; border: 1px solid #e2d8b8; border-radius: 22px; background: #fffdf5 }
+.workshop [role="tab"] { min-height: 46px; font: 700 1.3rem var(--font-heading) }
 
 @media (width < 700px) {
   main { gap: 14px; padding: 12px 10px 32px }

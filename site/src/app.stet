@@ -1,5 +1,8 @@
+import widgets/tabs
 import ./speaker { Speaker, WebAudio }
 import ./state/player
+import ./state/workshop
+import ./views/peg_panel { PegPanel }
 import ./views/readout { Readout }
 import ./views/stage { Stage }
 import ./views/transport { Transport }
@@ -24,6 +27,38 @@ view Page() {
         "This browser can’t make sound, but you can still watch the clicks."
       </p>
     }
-    <section class="workshop" aria-label="Change the pegs"><TunePanel/></section>
+    <Workshop/>
   </main>
+}
+
+table Panel | title: Str {
+  pegs      | "Draw the pegs"
+  tune      | "Cut a tune"
+}
+
+view Workshop() {
+  var panel = Panel.pegs
+
+  <section class="workshop" aria-label="Change the pegs">
+    <header class="row">
+      <tabs.Tabs
+        id="panels"
+        aria-label="Ways to change the pegs"
+        items={Panel.all}
+        selected={@panel}
+        on.select={@panel = value}
+      >
+        view label(item) { {item.title} }
+      </tabs.Tabs>
+      <div class="row end">
+        <span id="peg-count" class="muted">{workshop.row.pegs.size.with_noun("peg", "pegs")}</span>
+      </div>
+    </header>
+    <tabs.Panel id="panels">
+      match @panel {
+        :pegs => <PegPanel/>
+        :tune => <TunePanel/>
+      }
+    </tabs.Panel>
+  </section>
 }

@@ -51,3 +51,20 @@ pub fn points(tab: BrowserTab, selector: Str) -> List<(F64, F64)> {
 }
 
 pub fn notes_on_leg(tab: BrowserTab) -> Text { text_of(tab, "#stage .note-name") }
+
+// Where the pegs are drawn on the stage, from 0 to 1000.
+pub fn pegs(tab: BrowserTab) -> List<Int> {
+  points(tab, "#stage .pegs").map(point => point.0.round().to_int_clamped())
+}
+
+pub const workbench = css("#bench")
+
+// Presses on the bench at the first point, and drags through the rest.
+pub fn work(tab: BrowserTab, path: [(F64, F64)]) {
+  for i, (x, y) in path {
+    tab.point_at(workbench, x, y)
+    if i == 0 { tab.pointer_down() }
+  }
+
+  tab.pointer_up()
+}

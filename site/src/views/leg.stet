@@ -12,8 +12,26 @@ pub fn hue(semitones: Int) -> Int {
   [2, 16, 30, 42, 52, 105, 145, 178, 200, 222, 268, 312][semitones.floor_mod(12)]
 }
 
-pub view Leg(row: Row) {
-  <Shin/>
+// The pegs and their labels keep their height at any scale.
+pub view Leg(row: Row, scale: F64 = 1.0) {
+  <g transform="scale({scale})"><Shin/><Thigh/></g>
+  <path class="ridge" d="M0 1H{1000.0 * scale}"/>
+  <path
+    class="pegs"
+    stroke-width={min(0.9 * scale, 0.55 + 0.35 * scale)}
+    d={row.pegs.map(peg => "M{(units(peg) * scale).to_fixed(2)} 0v-15").join("")}
+  />
+  for run in runs(row) {
+    (from, to) = (units(run.from) * scale, units(run.to) * scale)
+    name = spell(run.pitch)
+    <rect x={from} y="5" width={to - from} height="22" rx="5" fill="hsl({hue(run.pitch)} 90% 76%)"/>
+    if to - from > F64(9 + 4 * name.char_count()) {
+      <text class="note-name" x={(from + to) / 2.0} y="22">{name}</text>
+    }
+  }
+}
+
+view Thigh() {
   <path
     class="thigh"
     d="""
@@ -26,15 +44,6 @@ pub view Leg(row: Row) {
     class="knee"
     d="M1030 10C1052 0 1072 12 1070 30C1068 42 1056 47 1044 44C1056 32 1050 16 1030 10Z"
   />
-  <path class="ridge" d="M-8 1H1008"/>
-  <path class="pegs" d={row.pegs.map(peg => "M{units(peg).to_fixed(2)} 0v-15").join("")}/>
-  for run in runs(row) {
-    (from, to) = (units(run.from), units(run.to))
-    <rect x={from} y="5" width={to - from} height="22" rx="5" fill="hsl({hue(run.pitch)} 90% 76%)"/>
-    if to - from > 24.0 {
-      <text class="note-name" x={(from + to) / 2.0} y="22">{spell(run.pitch)}</text>
-    }
-  }
 }
 
 // The pattern that the jumping muscles make on a grasshopper's thigh.

@@ -1,11 +1,17 @@
-import test_tabs { css, open_tab, wait }
+import test_tabs { BrowserTab, css, open_tab, wait }
 import ../speaker { Speaker }
 import ../steps { Listener, notes_on_leg, played, points, slid, text_of }
 
 with test_tabs, Speaker = Listener {}
 
-test "a typed tune reaches the leg when it's cut, with the gaps of its intervals" {
+fn open_panel() -> BrowserTab {
   tab = open_tab("/")
+  tab.click("Cut a tune")
+  tab
+}
+
+test "a typed tune reaches the leg when it's cut, with the gaps of its intervals" {
+  tab = open_panel()
   tab.type("Your tune", "a a'")
   expect text_of(tab, "#verdict") == "It fits, and will take 131 pegs."
   expect notes_on_leg(tab) == "C C G G A A G F F E E D D C"
@@ -19,7 +25,7 @@ test "a typed tune reaches the leg when it's cut, with the gaps of its intervals
 }
 
 test "the page names the note that ran off, and cuts those before it" {
-  tab = open_tab("/")
+  tab = open_panel()
   tab.type("Your tune", "C - - - D - - - E - - - F - . Bb - A")
   expect text_of(tab, "#verdict strong") == "Note 5, B♭, will run off the leg."
   tab.click("Cut the pegs")
@@ -35,7 +41,7 @@ test "a tune that can't be read is explained, and isn't cut" {
     ("- C", "start with a note"),
     (" . ", "Write a few notes"),
   )
-  tab = open_tab("/")
+  tab = open_panel()
   tab.type("Your tune", written)
   tab.press("enter")
   expect tab.has_text(css("#verdict"), words) and tab.is_disabled("Cut the pegs")
@@ -43,7 +49,7 @@ test "a tune that can't be read is explained, and isn't cut" {
 }
 
 test "every song in the book fits" {
-  tab = open_tab("/")
+  tab = open_panel()
   for song in Song.all {
     tab.click(song.title)
     expect tab.value("Your tune") == song.notes and tab.has_text(css("#verdict"), "It’s on the leg")
@@ -51,7 +57,7 @@ test "every song in the book fits" {
 }
 
 test "cutting in the middle of a stroke stops it, and goes back to the start in silence" {
-  tab = open_tab("/")
+  tab = open_panel()
   tab.click("Play")
   wait(1s)
   so_far = played().size
@@ -61,7 +67,7 @@ test "cutting in the middle of a stroke stops it, and goes back to the start in 
 }
 
 test "the piano writes a tune, and hums without a click" {
-  tab = open_tab("/")
+  tab = open_panel()
   for button in ["New tune", "Take back", "A", "Hold", "Rest", "F♯'", "G", "Take back"] {
     tab.click(button)
   }

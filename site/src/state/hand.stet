@@ -1,0 +1,77 @@
+// The tool that's in hand, and the gesture that's being made with it.
+import ../rules/chart { gap_at }
+import ../rules/row { Place, Row }
+import ../rules/tools { crowd, draw, pluck }
+import ./workshop
+
+pub table Tool | label: Str | hint: Str {
+  draw         | "Draw"     | "Tap to add one peg, or drag to draw a row. The higher you draw, the closer they stand."
+  rub_out      | "Rub out"  | "Tap to take one peg away, or drag to clear a stretch."
+  crowd        | "Crowd"    | "Press and hold to pull pegs together. Crowded pegs sing higher."
+  spread       | "Spread"   | "Press and hold to push pegs apart. Pegs with more room sing lower."
+}
+
+// Where the pointer is. `reach` is how much of the leg it works on, which is less in a close-up.
+pub data Aim { place: Place, lane: F64, reach: Place }
+
+data Gesture { pointer: Int, aim: Aim, last_peg: Place, before: Row }
+
+pub var tool = Tool.draw
+pub var changed_nothing = false
+var gesture: Gesture? = none
+
+pub fn pick_up(chosen: Tool) {
+  @gesture = none
+  @tool = chosen
+  @changed_nothing = false
+}
+
+pub fn press(pointer: Int, aim: Aim) {
+  @gesture = Gesture { pointer, aim, last_peg: aim.place, before: workshop.row }
+  @changed_nothing = false
+  var edited = copy workshop.row
+  match @tool {
+    :draw => _ = edited.add(aim.place)
+    :rub_out => pluck(edit edited, aim.place, aim.reach / 6)
+    :crowd | :spread => squeeze(edit edited, aim)
+  }
+
+  workshop.replace_row(edited)
+}
+
+pub fn move(pointer: Int, aim: Aim) {
+  edit current = @gesture else return
+  if current.pointer != pointer { return }
+  (from, to) = (current.aim.place, aim.place)
+  var edited = copy workshop.row
+  match @tool {
+    :draw => current.last_peg = draw(edit edited, current.last_peg, to, gap_at(aim.lane))
+    :rub_out => edited.remove(min(from, to), max(from, to))
+    :crowd | :spread => {}
+  }
+
+  current.aim = aim
+  workshop.replace_row(edited)
+}
+
+pub fn release(pointer: Int) {
+  if @gesture?.pointer != pointer { return }
+  @changed_nothing = @gesture?.before == workshop.row
+  @gesture = none
+}
+
+task keep_squeezing {
+  run while @gesture is not none and @tool is :crowd | :spread
+
+  loop {
+    await sleep(25ms)
+    current = @gesture else return
+    var edited = copy workshop.row
+    squeeze(edit edited, current.aim)
+    workshop.replace_row(edited)
+  }
+}
+
+fn squeeze(edit edited: Row, aim: Aim) {
+  crowd(edit edited, aim.place, aim.reach, if @tool is :crowd { 2 } else { -2 })
+}

@@ -1,0 +1,99 @@
+// The leg lies still here, under a chart of how crowded its pegs are.
+import ../rules/chart { lane_of_gap, lane_pitches, lowest_lane, pitch_at }
+import ../rules/pitch { spell }
+import ../rules/row { Row, leg_length }
+import ../state/hand { Aim }
+import ../state/player
+import ../state/workshop
+import ./leg { Leg, hue, nanometers_a_unit, units }
+
+const height = 344.0
+const lane_height = 11.0
+const leg_top = 228.0
+
+// The part of the leg that's shown. It starts at the place `from`, which is drawn `left` units into
+// a picture that's `width` wide, and takes up `span` units.
+pub data Frame { width: F64, left: F64, span: F64, zoom: Int, from: Int }
+
+fn Frame.scale(self) -> F64 { @span * F64(@zoom) / units(leg_length) }
+
+fn Frame.x_of(self, place: Int) -> F64 { @left + units(place - @from) * @scale() }
+
+fn y_of(lane: F64) -> F64 { 162.0 - lane * lane_height }
+
+fn Frame.aim(self, event: PointerEvent) -> Aim {
+  (x, y) = (event.x * @width / event.width, event.y * @width / event.width)
+  place = F64(@from) + (x - @left) / @scale() * nanometers_a_unit
+  Aim {
+    place: place.round().to_int_clamped(0, leg_length),
+    lane: (y_of(0.0) - y) / lane_height,
+    reach: 800_000 / @zoom,
+  }
+}
+
+pub view Bench(frame: Frame) {
+  var hover: Aim? = none
+
+  <svg
+    id="bench"
+    viewBox="0 0 {frame.width} {height}"
+    role="img"
+    aria-label="The whole leg, under a chart of how crowded its pegs are"
+    on.pointerdown={if event.button == 0 { hand.press(event.id, frame.aim(event)) }}
+    on.pointermove={
+      @hover = frame.aim(event)
+      hand.move(event.id, frame.aim(event))
+    }
+    on.pointerup={hand.release(event.id)}
+    on.pointercancel={hand.release(event.id)}
+    on.pointerleave={@hover = none}
+  >
+    <Lanes frame={frame}/>
+    <g transform="translate({frame.x_of(0)} {leg_top})">
+      <Leg row={workshop.row} scale={frame.scale()}/>
+    </g>
+    <path class="crowding" d={crowding(workshop.row, frame)}/>
+    <path
+      class="wing-mark"
+      d="M{frame.x_of(player.position).to_fixed(1)} {leg_top - 16.0}l-6-10h12Z"
+    />
+    if @hover is some(aim) { <Cursor frame={frame} aim={aim}/> }
+  </svg>
+}
+
+// A dot for each gap between two pegs.
+fn crowding(shown: Row, frame: Frame) -> Text {
+  var dots = ""
+  for i in 1..shown.pegs.size {
+    (from, to) = (shown.pegs[i - 1], shown.pegs[i])
+    x = frame.x_of((from + to) / 2)
+    if frame.left <= x <= frame.width {
+      dots.add("M{x.to_fixed(1)} {y_of(lane_of_gap(to - from)).to_fixed(1)}h0")
+    }
+  }
+
+  dots
+}
+
+view Lanes(frame: Frame) {
+  for lane, pitch in lane_pitches key lane {
+    y = y_of(F64(lane))
+    <g fill="hsl({hue(pitch)} 90% 76%)">
+      <rect x={frame.left} y={y - 5.0} width={frame.span} height="10" opacity="0.16"/>
+      <text x={frame.left - 16.0 - F64(lane % 2 * 16)} y={y + 4.0}>{spell(pitch)}</text>
+    </g>
+  }
+  <text x={frame.left - 32.0} y={y_of(lowest_lane + 1.0) + 4.0} fill="#b5ccc0">"low"</text>
+}
+
+view Cursor(frame: Frame, aim: Aim) {
+  x = frame.x_of(aim.place)
+  half = if hand.tool is :crowd | :spread { units(aim.reach) * frame.scale() } else { 1.5 }
+
+  <rect class="cursor" x={x - half} y="8" width={2.0 * half} height={leg_top - 8.0} rx="8"/>
+  if hand.tool is :draw and pitch_at(aim.lane) is some(pitch) {
+    y = max(y_of(aim.lane), 16.0)
+    <circle cx={x + 26.0} cy={y} r="13" fill="hsl({hue(pitch)} 90% 76%)"/>
+    <text class="aimed-note" x={x + 26.0} y={y + 4.0}>{spell(pitch)}</text>
+  }
+}

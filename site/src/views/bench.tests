@@ -1,0 +1,58 @@
+import test_tabs { BrowserTab, open_tab, wait }
+import ../speaker { Speaker }
+import ../steps { Listener, notes_on_leg, pegs, played, points, scrape, text_of, work, workbench }
+
+with test_tabs, Speaker = Listener {}
+
+// On the bench, the row starts 100 units from the left.
+fn leg_with_pegs(places: [F64]) -> BrowserTab {
+  tab = open_tab("/")
+  tab.click("Clear the leg")
+  for place in places { work(tab, [(100.0 + place, 220.0)]) }
+  tab
+}
+
+test "a tap adds one peg, which then clicks once" {
+  tab = leg_with_pegs([500.0, 200.0, 200.0])
+  expect pegs(tab) == [200, 500] and text_of(tab, "#peg-count") == "2 pegs"
+  expect text_of(tab, "#hint") == "There’s no room for another peg there."
+  scrape(tab, [900.0, 600.0])
+  expect played().size == 1
+}
+
+test "drawing along a note's lane cuts that note, and the chart shows it there" {
+  tab = leg_with_pegs([])
+  work(tab, [(200.0, 162.0), (300.0, 162.0), (400.0, 118.0), (500.0, 85.0)])
+  expect notes_on_leg(tab) == "C G C'" and text_of(tab, ".aimed-note") == "C'"
+  dots = points(tab, ".crowding")
+  expect [250.0, 350.0, 450.0].map(x => dots.first_where(dot => dot.0 > x)?.1)
+    == [162.0, 118.0, 85.0]
+}
+
+test "rubbing out takes one peg with a tap, and a stretch with a drag" {
+  tab = leg_with_pegs([100.0, 108.0, 300.0, 400.0, 600.0])
+  tab.click("Rub out")
+  work(tab, [(206.0, 220.0)])
+  expect pegs(tab) == [100, 300, 400, 600]
+  work(tab, [(550.0, 220.0), (350.0, 220.0)])
+  expect pegs(tab) == [100, 600]
+}
+
+test "crowding and spreading go on until the press ends" {
+  tab = leg_with_pegs([480.0, 520.0, 700.0])
+  tool = each("Crowd", "Spread")
+  tab.click(tool)
+  tab.finger_down(workbench, 600.0, 220.0)
+  wait(1s)
+  tab.cancel_touch()
+  wait(1s)
+  expect pegs(tab) == if tool == "Crowd" { [490, 510, 700] } else { [466, 534, 700] }
+}
+
+test "in a close-up, a peg goes where it's tapped" {
+  tab = leg_with_pegs([])
+  tab.click("×4")
+  tab.type("Look along the leg", "100")
+  work(tab, [(500.0, 220.0)])
+  expect pegs(tab) == [850]
+}

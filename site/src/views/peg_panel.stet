@@ -1,0 +1,73 @@
+// Where pegs are drawn, rubbed out and crowded.
+import icons { Icon }
+import ../rules/row { Row, leg_length }
+import ../state/hand { Tool }
+import ../state/workshop
+import ./bench { Bench, Frame }
+
+// A phone gets a narrower picture, and not a shrunken one, so that its labels can still be read.
+var is_narrow = false
+
+task watch_width {
+  loop {
+    @is_narrow = Window.size().0 < 700
+    await Window.wait_for(["resize"])
+  }
+}
+
+pub view PegPanel() {
+  var zoom = 1
+  var percent_along = 0
+
+  live from = (leg_length - leg_length / @zoom) * @percent_along / 100
+  live frame = if @is_narrow {
+    Frame { width: 440.0, left: 40.0, span: 365.0, zoom: @zoom, from: @from }
+  } else {
+    Frame { width: 1200.0, left: 100.0, span: 1000.0, zoom: @zoom, from: @from }
+  }
+
+  <div class="stack">
+    <div class="row">
+      <div class="segmented" role="group" aria-label="Tool">
+        for tool in Tool.all { <ToolButton tool={tool}/> }
+      </div>
+      <button disabled={workshop.row.pegs.is_empty()} on.click={workshop.replace_row(Row())}>
+        "Clear the leg"
+      </button>
+      <div class="row end">
+        if @zoom > 1 {
+          <input type="range" aria-label="Look along the leg" value={edit @percent_along}/>
+        }
+        <div class="segmented" role="group" aria-label="Magnify">
+          for power in [1, 4, 12] {
+            <button aria-pressed={@zoom == power} on.click={@zoom = power}>"×{power}"</button>
+          }
+        </div>
+      </div>
+    </div>
+    <p id="hint" role="status">
+      if hand.changed_nothing { <strong>{excuse(hand.tool)}</strong> } else { {hand.tool.hint} }
+    </p>
+    <Bench frame={@frame}/>
+  </div>
+}
+
+view ToolButton(tool: Tool) {
+  icon = match tool {
+    :draw => icons.pencil
+    :rub_out => icons.eraser
+    :crowd => icons.fold_horizontal
+    :spread => icons.unfold_horizontal
+  }
+
+  <button aria-pressed={hand.tool == tool} on.click={hand.pick_up(tool)}>
+    <Icon name={icon}/>
+    {tool.label}
+  </button>
+}
+
+table excuse(tool: Tool) -> Str {
+  :draw             => "There’s no room for another peg there."
+  :rub_out          => "There’s no peg there to rub out."
+  :crowd or :spread => "There are no pegs there that can move."
+}
