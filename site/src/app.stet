@@ -1,7 +1,10 @@
+import icons { Icon }
+import widgets/shortcuts
 import widgets/tabs
 import ./speaker { Speaker, WebAudio }
+import ./state/hand
 import ./state/player
-import ./state/workshop
+import ./state/workshop { Step }
 import ./views/peg_panel { PegPanel }
 import ./views/readout { Readout }
 import ./views/stage { Stage }
@@ -10,8 +13,18 @@ import ./views/tune_panel { TunePanel }
 
 with Speaker = WebAudio {}
 
+const commands = [
+  shortcuts.Command { id: Step.undo, label: "Undo", keys: "mod+z" },
+  shortcuts.Command { id: Step.redo, label: "Redo", keys: "mod+shift+z" },
+]
+
 view Page() {
-  <main class="light">
+  var keys = shortcuts.Listener()
+
+  <main
+    class="light"
+    on.keydown={if @keys.press(event, commands) is some(step) { workshop.take_step(step) }}
+  >
     <header>
       <h1>"The Grasshopper’s Fiddle"</h1>
       <p>
@@ -46,12 +59,23 @@ view Workshop() {
         aria-label="Ways to change the pegs"
         items={Panel.all}
         selected={@panel}
-        on.select={@panel = value}
+        on.select={
+          hand.finish()
+          @panel = value
+        }
       >
         view label(item) { {item.title} }
       </tabs.Tabs>
       <div class="row end">
         <span id="peg-count" class="muted">{workshop.row.pegs.size.with_noun("peg", "pegs")}</span>
+        <button class="ghost" disabled={not workshop.can_undo} on.click={workshop.take_step(:undo)}>
+          <Icon name={icons.undo_2}/>
+          "Undo"
+        </button>
+        <button class="ghost" disabled={not workshop.can_redo} on.click={workshop.take_step(:redo)}>
+          <Icon name={icons.redo_2}/>
+          "Redo"
+        </button>
       </div>
     </header>
     <tabs.Panel id="panels">

@@ -1,5 +1,6 @@
 // The row of pegs on the leg. Lengths are whole nanometers, measured from the hip, so whether a peg
 // has been crossed never depends on rounding.
+import json { Json }
 
 pub const leg_length = 10_000_000
 
@@ -11,9 +12,12 @@ pub type Place = Int where 0 <= it <= leg_length
 pub type Row { pub readonly pegs: List<Place> }
   // No peg is at the very start, where the wing couldn't get behind it.
   claim every peg in @pegs { peg > 0 }
+  // allow(slow-guard): The leg has room for only 2,000 pegs.
   claim every later in 0..@pegs.size {
     every earlier in 0..later { @pegs[earlier] + least_gap <= @pegs[later] }
   }
+
+pub Row is Json
 
 pub fn Row.new() -> Row {
   claim result.pegs.is_empty()

@@ -1,4 +1,5 @@
 // The tune that's being written, and what would come of cutting it.
+import storage
 import ../rules/cutter { Cut, cut }
 import ../rules/pitch { Pitch, gap_for, spell, steady_rate }
 import ../rules/songbook { Song }
@@ -9,8 +10,9 @@ import ./workshop
 
 pub type Plan = blank | unreadable(Mistake) | ready(Tune, Cut)
 
-pub var text: Text = Song.twinkle.notes
+live saved = storage.slot<Text>("fiddle-tune", Song.twinkle.notes)
 
+pub live text = @saved.value
 pub live plan = plan_for(@text)
 
 fn plan_for(written: Str) -> Plan {
@@ -18,7 +20,7 @@ fn plan_for(written: Str) -> Plan {
   if parsed.notes.is_empty() { :blank } else { :ready(parsed, cut(parsed)) }
 }
 
-pub fn write(written: Str) { @text = written }
+pub fn write(written: Str) { @saved.set(written) }
 
 pub fn append(word: Str) { write("{@text.trim()} {word}".trim()) }
 

@@ -14,20 +14,20 @@ pub table Tool | label: Str | hint: Str {
 // Where the pointer is. `reach` is how much of the leg it works on, which is less in a close-up.
 pub data Aim { place: Place, lane: F64, reach: Place }
 
-data Gesture { pointer: Int, aim: Aim, last_peg: Place, before: Row }
+data Gesture { pointer: Int, aim: Aim, last_peg: Place }
 
 pub var tool = Tool.draw
 pub var changed_nothing = false
 var gesture: Gesture? = none
 
 pub fn pick_up(chosen: Tool) {
-  @gesture = none
+  finish()
   @tool = chosen
   @changed_nothing = false
 }
 
 pub fn press(pointer: Int, aim: Aim) {
-  @gesture = Gesture { pointer, aim, last_peg: aim.place, before: workshop.row }
+  @gesture = Gesture { pointer, aim, last_peg: aim.place }
   @changed_nothing = false
   var edited = copy workshop.row
   match @tool {
@@ -36,14 +36,14 @@ pub fn press(pointer: Int, aim: Aim) {
     :crowd | :spread => squeeze(edit edited, aim)
   }
 
-  workshop.replace_row(edited)
+  workshop.sketch(edited)
 }
 
 pub fn move(pointer: Int, aim: Aim) {
-  edit current = @gesture else return
-  if current.pointer != pointer { return }
-  (from, to) = (current.aim.place, aim.place)
+  if @gesture?.pointer != pointer { return }
   var edited = copy workshop.row
+  edit current = @gesture else return
+  (from, to) = (current.aim.place, aim.place)
   match @tool {
     :draw => current.last_peg = draw(edit edited, current.last_peg, to, gap_at(aim.lane))
     :rub_out => edited.remove(min(from, to), max(from, to))
@@ -51,13 +51,15 @@ pub fn move(pointer: Int, aim: Aim) {
   }
 
   current.aim = aim
-  workshop.replace_row(edited)
+  workshop.sketch(edited)
 }
 
 pub fn release(pointer: Int) {
-  if @gesture?.pointer != pointer { return }
-  @changed_nothing = @gesture?.before == workshop.row
-  @gesture = none
+  if @gesture?.pointer == pointer { finish() }
+}
+
+pub fn finish() {
+  if @gesture.take() is not none { @changed_nothing = not workshop.replace_row(workshop.row) }
 }
 
 task keep_squeezing {
@@ -68,7 +70,7 @@ task keep_squeezing {
     current = @gesture else return
     var edited = copy workshop.row
     squeeze(edit edited, current.aim)
-    workshop.replace_row(edited)
+    workshop.sketch(edited)
   }
 }
 
