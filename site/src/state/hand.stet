@@ -17,18 +17,21 @@ pub data Aim { place: Place, lane: F64, reach: Place }
 data Gesture { pointer: Int, aim: Aim, last_peg: Place }
 
 pub var tool = Tool.draw
-pub var changed_nothing = false
 var gesture: Gesture? = none
+
+// The row that the last gesture failed to change. The excuse for that lasts until the row changes.
+var unchanged: Row? = none
+pub live changed_nothing = @unchanged == workshop.row
 
 pub fn pick_up(chosen: Tool) {
   finish()
   @tool = chosen
-  @changed_nothing = false
+  @unchanged = none
 }
 
 pub fn press(pointer: Int, aim: Aim) {
   @gesture = Gesture { pointer, aim, last_peg: aim.place }
-  @changed_nothing = false
+  @unchanged = none
   var edited = copy workshop.row
   match @tool {
     :draw => _ = edited.add(aim.place)
@@ -59,7 +62,8 @@ pub fn release(pointer: Int) {
 }
 
 pub fn finish() {
-  if @gesture.take() is not none { @changed_nothing = not workshop.replace_row(workshop.row) }
+  if @gesture.take() is none { return }
+  if not workshop.replace_row(workshop.row) { @unchanged = workshop.row }
 }
 
 task keep_squeezing {

@@ -56,3 +56,15 @@ test "in a close-up, a peg goes where it's tapped" {
   work(tab, [(500.0, 220.0)])
   expect pegs(tab) == [850]
 }
+
+test "a bare leg says why it's silent, and a ready-made row fills it" {
+  tab = leg_with_pegs([])
+  expect text_of(tab, "#sound strong") == "No pegs, no song"
+  tab.click("Even")
+  expect pegs(tab) == List.filled_by(100, i => 59 + 9 * i)
+  tab.click("Chirps")
+  expect text_of(tab, "#peg-count") == "700 pegs"
+  tab.click("Slide")
+  heights = points(tab, ".crowding").map(dot => -dot.1.to_int_clamped())
+  expect heights == heights.sorted() and heights.first() != heights.last()
+}

@@ -1,7 +1,9 @@
 // Where pegs are drawn, rubbed out and crowded.
 import icons { Icon }
+import ../rules/patterns { Pattern }
 import ../rules/row { Row, leg_length }
 import ../state/hand { Tool }
+import ../state/player
 import ../state/workshop
 import ./bench { Bench, Frame }
 
@@ -31,9 +33,7 @@ pub view PegPanel() {
       <div class="segmented" role="group" aria-label="Tool">
         for tool in Tool.all { <ToolButton tool={tool}/> }
       </div>
-      <button disabled={workshop.row.pegs.is_empty()} on.click={workshop.replace_row(Row())}>
-        "Clear the leg"
-      </button>
+      <FreshRows/>
       <div class="row end">
         if @zoom > 1 {
           <input type="range" aria-label="Look along the leg" value={edit @percent_along}/>
@@ -49,6 +49,22 @@ pub view PegPanel() {
       if hand.changed_nothing { <strong>{excuse(hand.tool)}</strong> } else { {hand.tool.hint} }
     </p>
     <Bench frame={@frame}/>
+  </div>
+}
+
+view FreshRows() {
+  fn start_from(fresh: Row) {
+    workshop.replace_row(fresh)
+    player.rewind()
+  }
+
+  <div class="row fresh" role="group" aria-label="Start from a new row">
+    <button class="small" disabled={workshop.row.pegs.is_empty()} on.click={start_from(Row())}>
+      "Clear the leg"
+    </button>
+    for pattern in Pattern.all {
+      <button class="small" on.click={start_from(pattern.row())}>{pattern.label}</button>
+    }
   </div>
 }
 

@@ -2,9 +2,11 @@
 import ../rules/ear { Sound }
 import ../rules/pitch { letter, semitones_at }
 import ../state/player
+import ../state/workshop
 
-fn describe(sound: Sound) -> (Text, Text) {
+fn describe(sound: Sound, is_bare: Bool) -> (Text, Text) {
   match sound {
+    :silence if is_bare => ("No pegs, no song", "Draw some, or cut a tune")
     :silence => ("Quiet", "Creep for clicks, sweep for a song")
     :one_click => ("Click!", "That was one peg")
     :separate_clicks(rate) => ("Separate clicks", per_second(rate))
@@ -18,7 +20,7 @@ fn per_second(rate: F64) -> Text {
 }
 
 pub view Readout() {
-  (name, detail) = describe(player.sound)
+  (name, detail) = describe(player.sound, workshop.row.pegs.is_empty())
 
   <p id="sound"><strong>{name}</strong> " " <small>{detail}</small></p>
   <p id="count">
