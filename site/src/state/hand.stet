@@ -14,7 +14,7 @@ pub table Tool | label: Str | hint: Str {
 // Where the pointer is. `reach` is how much of the leg it works on, which is less in a close-up.
 pub data Aim { place: Place, lane: F64, reach: Place }
 
-data Gesture { pointer: Int, aim: Aim, last_peg: Place }
+data Gesture { pointer: Int, aim: Aim, last_peg: Place, is_drag: Bool = false }
 
 pub var tool = Tool.draw
 var gesture: Gesture? = none
@@ -47,6 +47,10 @@ pub fn move(pointer: Int, aim: Aim) {
   var edited = copy workshop.row
   edit current = @gesture else return
   (from, to) = (current.aim.place, aim.place)
+
+  // A finger wobbles as it taps, and that mustn't draw or rub out more than the one peg.
+  if not current.is_drag and (to - from).abs() < aim.reach / 16 { return }
+  current.is_drag = true
   match @tool {
     :draw => current.last_peg = draw(edit edited, current.last_peg, to, gap_at(aim.lane))
     :rub_out => edited.remove(min(from, to), max(from, to))

@@ -19,6 +19,8 @@ fn Frame.scale(self) -> F64 { @span * F64(@zoom) / units(leg_length) }
 
 fn Frame.x_of(self, place: Int) -> F64 { @left + units(place - @from) * @scale() }
 
+fn Frame.reach(self) -> Int { 800_000 / @zoom }
+
 fn y_of(lane: F64) -> F64 { 162.0 - lane * lane_height }
 
 fn Frame.aim(self, event: PointerEvent) -> Aim {
@@ -27,23 +29,60 @@ fn Frame.aim(self, event: PointerEvent) -> Aim {
   Aim {
     place: place.round().to_int_clamped(0, leg_length),
     lane: (y_of(0.0) - y) / lane_height,
-    reach: 800_000 / @zoom,
+    reach: @reach(),
+  }
+}
+
+// The keyboard acts as one more pointer, with an id that no real one has.
+const keyboard = -2
+
+// Where a key moves the aim to, if it's one of the bench's keys. The aim stays in view.
+fn Frame.steer(self, before: Aim?, key: Str) -> Aim? {
+  (across, up) = match key {
+    "ArrowLeft" => (-1, 0.0)
+    "ArrowRight" => (1, 0.0)
+    "ArrowUp" => (0, 1.0)
+    "ArrowDown" => (0, -1.0)
+    " " => (0, 0.0)
+    else => return none
+  }
+
+  shown = leg_length / @zoom
+  place = (before?.place else @from + shown / 2) + across * shown / 100
+  lane = (before?.lane else 0.0) + up
+  Aim {
+    place: place.clamp(@from, @from + shown),
+    lane: lane.clamp(lowest_lane, F64(lane_pitches.size - 1)),
+    reach: @reach(),
   }
 }
 
 pub view Bench(frame: Frame) {
   var hover: Aim? = none
 
+  fn move_to(pointer: Int, aim: Aim) {
+    @hover = aim
+    hand.move(pointer, aim)
+  }
+
+  fn press_key(event: KeyEvent) {
+    aim = frame.steer(@hover, event.key) else return
+    event.prevent_default()
+    if event.key == " " and not event.repeat { hand.press(keyboard, aim) }
+    move_to(keyboard, aim)
+  }
+
   <svg
     id="bench"
     viewBox="0 0 {frame.width} {height}"
-    role="img"
-    aria-label="The whole leg, under a chart of how crowded its pegs are"
+    tabindex="0"
+    role="application"
+    aria-label="The pegs. Aim with the arrow keys, and hold the space bar to use the tool"
+    on.keydown={press_key(event)}
+    on.keyup={if event.key == " " { hand.release(keyboard) }}
+    on.blur={hand.release(keyboard)}
     on.pointerdown={if event.button == 0 { hand.press(event.id, frame.aim(event)) }}
-    on.pointermove={
-      @hover = frame.aim(event)
-      hand.move(event.id, frame.aim(event))
-    }
+    on.pointermove={move_to(event.id, frame.aim(event))}
     on.pointerup={hand.release(event.id)}
     on.pointercancel={hand.release(event.id)}
     on.pointerleave={@hover = none}

@@ -68,3 +68,21 @@ test "a bare leg says why it's silent, and a ready-made row fills it" {
   heights = points(tab, ".crowding").map(dot => -dot.1.to_int_clamped())
   expect heights == heights.sorted() and heights.first() != heights.last()
 }
+
+test "a wobbly tap is still one peg" {
+  tab = leg_with_pegs([])
+  work(tab, [(300.0, 20.0), (303.0, 20.0)])
+  expect pegs(tab) == [200]
+}
+
+test "the keyboard can draw too" {
+  tab = leg_with_pegs([])
+  tab.press_in(workbench, "space")
+  expect pegs(tab) == [500]
+  for key in ["up", "up"] { tab.press(key) }
+  tab.key_down("space")
+  for _ in 0..3 { tab.press("right") }
+  tab.key_up("space")
+  tab.press("right")
+  expect notes_on_leg(tab) == "E" and pegs(tab).last() == 529
+}
