@@ -19,7 +19,7 @@ html, body { background: var(--paper) }
 main {
   display: grid;
   grid-template-columns: minmax(0, 1fr);
-  gap: 20px;
+  gap: 16px;
   max-width: 1248px;
   margin: 0 auto;
   padding: 18px 24px 48px;
@@ -32,7 +32,10 @@ main > header {
   align-items: baseline;
   justify-content: space-between;
   gap: 2px 24px;
+  margin: 0;
 }
+
+main > header > * { margin: 0 }
 
 h1 { color: var(--ink); font-size: clamp(1.7rem, 4vw, 2.4rem); font-style: italic }
 
@@ -45,11 +48,14 @@ h1 { color: var(--ink); font-size: clamp(1.7rem, 4vw, 2.4rem); font-style: itali
 
 .console { display: flex; flex-wrap: wrap; align-items: center; gap: 12px 20px; padding: 12px 22px; background: none }
 
-.workshop { --gap: 10px; padding: 8px 22px 18px; border: 1px solid #e2d8b8; border-radius: 22px; background: #fffdf5 }
+.workshop { padding: 8px 22px 18px; border: 1px solid #e2d8b8; border-radius: 22px; background: #fffdf5 }
+.workshop > header { margin-bottom: 14px; border-bottom: 1px solid #e2d8b8 }
+.workshop .stack { gap: 10px }
 .workshop [role="tab"] { min-height: 46px; font: 700 1.3rem var(--font-heading) }
 
 @media (width < 700px) {
   main { gap: 14px; padding: 12px 10px 32px }
   .workshop { padding: 4px 12px 14px }
+  .workshop > header { flex-wrap: wrap-reverse; row-gap: 0 }
   .console { gap: 12px 6px; padding: 12px }
 }

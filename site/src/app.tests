@@ -1,4 +1,4 @@
-import test_tabs { open_blank_tab, open_tab }
+import test_tabs { css, open_blank_tab, open_tab }
 import ./steps { notes_on_leg, pegs, twinkle_pegs, work, workbench }
 
 with test_tabs
@@ -65,4 +65,18 @@ test "the leg can still be changed when nothing can be saved" {
   tab.set_storage_full(true)
   tab.click("Clear the leg")
   expect pegs(tab).is_empty()
+}
+
+test "both panels fit a phone and a tablet" {
+  tab = open_tab("/")
+  tab.resize(each(340, 768), 800)
+  tab.click("×4")
+  expect not tab.overflows_horizontally(css("html, .console, .workshop"))
+  tab.click("Cut a tune")
+  expect not tab.overflows_horizontally(css("html, .workshop"))
+}
+
+test "a child who presses everything can't break it" {
+  set_time_limit(120s)
+  open_tab("/").run_random_steps(60)
 }

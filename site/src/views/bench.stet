@@ -7,13 +7,12 @@ import ../state/player
 import ../state/workshop
 import ./leg { Leg, hue, nanometers_a_unit, units }
 
-const height = 344.0
 const lane_height = 11.0
 const leg_top = 228.0
 
 // The part of the leg that's shown. It starts at the place `from`, which is drawn `left` units into
 // a picture that's `width` wide, and takes up `span` units.
-pub data Frame { width: F64, left: F64, span: F64, zoom: Int, from: Int }
+pub data Frame { width: F64, height: F64, left: F64, span: F64, zoom: Int, from: Int }
 
 fn Frame.scale(self) -> F64 { @span * F64(@zoom) / units(leg_length) }
 
@@ -74,7 +73,7 @@ pub view Bench(frame: Frame) {
 
   <svg
     id="bench"
-    viewBox="0 0 {frame.width} {height}"
+    viewBox="0 0 {frame.width} {frame.height}"
     tabindex="0"
     role="application"
     aria-label="The pegs. Aim with the arrow keys, and hold the space bar to use the tool"
@@ -118,7 +117,13 @@ view Lanes(frame: Frame) {
   for lane, pitch in lane_pitches key lane {
     y = y_of(F64(lane))
     <g fill="hsl({hue(pitch)} 90% 76%)">
-      <rect x={frame.left} y={y - 5.0} width={frame.span} height="10" opacity="0.16"/>
+      <rect
+        x={frame.left}
+        y={y - 5.0}
+        width={frame.x_of(leg_length) - frame.left}
+        height="10"
+        opacity="0.16"
+      />
       <text x={frame.left - 16.0 - F64(lane % 2 * 16)} y={y + 4.0}>{spell(pitch)}</text>
     </g>
   }

@@ -21,8 +21,8 @@ pub view Grasshopper(stroke: F64) {
         class="hind-leg"
         transform="translate(-16 10) rotate({(-22.0 - 38.0 * stroke).to_fixed(1)})"
       >
-        <path class="shin" d="M92 0L34 34l-12-1"/>
-        <path class="spines" d="M78 9l1 8M68 15l1 8M58 21l1 8M48 27l1 8"/>
+        <path class="shin" d="M92 0L30 50l8 9"/>
+        <path class="spines" d="M76 14l1 8M66 22l1 8M56 30l1 8M46 38l1 8"/>
         <path class="body" d="M-6 0Q-4-14 20-13Q56-10 90-4Q99 0 90 4Q56 8 22 13Q-4 14-6 0Z"/>
         <path class="fine" d="M10-4l6 6l-6 6M22-4l6 6l-6 6M34-4l5 5l-5 5M46-3l4 4l-4 4"/>
         <path class="tiny-pegs" d="M14-14L84-6"/>

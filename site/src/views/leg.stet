@@ -1,7 +1,7 @@
 // The magnified leg. Its row of pegs runs from (0, 0) to (1000, 0).
 import ../rules/pitch { spell }
 import ../rules/reading { runs }
-import ../rules/row { Row }
+import ../rules/row { Place, Row }
 
 pub const nanometers_a_unit = 10_000.0
 
@@ -16,10 +16,14 @@ pub fn hue(semitones: Int) -> Int {
 pub view Leg(row: Row, scale: F64 = 1.0) {
   <g transform="scale({scale})"><Shin/><Thigh/></g>
   <path class="ridge" d="M0 1H{1000.0 * scale}"/>
+
+  thickness = min(0.9 * scale, 0.55 + 0.35 * scale)
+
+  <path class="pegs" stroke-width={thickness} d={peg_lines(row.pegs, scale)}/>
   <path
-    class="pegs"
-    stroke-width={min(0.9 * scale, 0.55 + 0.35 * scale)}
-    d={row.pegs.map(peg => "M{(units(peg) * scale).to_fixed(2)} 0v-15").join("")}
+    class="stout-pegs"
+    stroke-width={thickness + min(2.0, 2.0 * scale)}
+    d={peg_lines(with_elbow_room(row.pegs), scale)}
   />
   for run in runs(row) {
     (from, to) = (units(run.from) * scale, units(run.to) * scale)
@@ -29,6 +33,23 @@ pub view Leg(row: Row, scale: F64 = 1.0) {
       <text class="note-name" x={(from + to) / 2.0} y="22">{name}</text>
     }
   }
+}
+
+fn peg_lines(pegs: [Place], scale: F64) -> Text {
+  pegs.map(peg => "M{(units(peg) * scale).to_fixed(2)} 0v-15").join("")
+}
+
+// A peg is drawn thin enough for a crowd, which would be hard to see where it stands alone.
+fn with_elbow_room(pegs: [Place]) -> List<Place> {
+  room = 45_000
+  var found = List<Place>()
+  for i, peg in pegs {
+    if i > 0 and peg - pegs[i - 1] < room { continue }
+    if i + 1 < pegs.size and pegs[i + 1] - peg < room { continue }
+    found.push(peg)
+  }
+
+  found
 }
 
 view Thigh() {

@@ -23,9 +23,9 @@ pub view PegPanel() {
 
   live from = (leg_length - leg_length / @zoom) * @percent_along / 100
   live frame = if @is_narrow {
-    Frame { width: 440.0, left: 40.0, span: 365.0, zoom: @zoom, from: @from }
+    Frame { width: 440.0, height: 290.0, left: 40.0, span: 365.0, zoom: @zoom, from: @from }
   } else {
-    Frame { width: 1200.0, left: 100.0, span: 1000.0, zoom: @zoom, from: @from }
+    Frame { width: 1200.0, height: 360.0, left: 100.0, span: 1000.0, zoom: @zoom, from: @from }
   }
 
   <div class="stack">
@@ -34,7 +34,7 @@ pub view PegPanel() {
         for tool in Tool.all { <ToolButton tool={tool}/> }
       </div>
       <FreshRows/>
-      <div class="row end">
+      <div class="row">
         if @zoom > 1 {
           <input type="range" aria-label="Look along the leg" value={edit @percent_along}/>
         }

@@ -6,7 +6,7 @@ button:hover { background: #ffffff1a }
 .play-forward:hover { background: var(--ivory) }
 
 .pace { display: flex; flex: 1 1 15rem; align-items: center; gap: 8px; padding-inline: 8px; color: var(--ivory); font-size: 1.3rem }
-.pace input { flex: 1; min-width: 11rem; accent-color: var(--amber) }
+.pace input { flex: 1; min-width: 11rem }
 
 @media (width < 1000px) {
   .transport { flex-basis: 100% }

@@ -16,6 +16,7 @@ pub view TunePanel() {
         <button class="small" on.click={composer.choose(song)}>{song.title}</button>
       }
     </div>
+    <Piano/>
     <form class="writing" on.submit={composer.cut_pegs()}>
       <input
         aria-label="Your tune"
@@ -36,7 +37,6 @@ pub view TunePanel() {
       if composer.plan is :ready(tune, _) { <Notes tune={tune}/> }
       <p id="verdict" role="status"><Verdict/></p>
     </div>
-    <Piano/>
     <small id="notation" class="muted">
       "Notes are A to G. F# is sharp, Bb is flat and C' is high. A dash holds a note, and a dot is a rest."
     </small>
