@@ -32,6 +32,16 @@ spec fn is_peg_of(note: Note, place: Int) -> Bool {
   first <= place <= limit and (place - first) % gap_for(note.pitch) == 0
 }
 
+// A note that's said to fit is never silent or clipped. It lies wholly on the leg, and has enough
+// pegs to be heard as a pitch.
+pub proof fn a_note_that_fits_can_be_heard(note: Note) {
+  require fits(note)
+  claim every place: Int { not is_peg_of(note, place) or 0 < place <= leg_length }
+  claim every count in 0..25 {
+    is_peg_of(note, run_up + note.start * beat_length + breath + count * gap_for(note.pitch))
+  }
+}
+
 pub fn cut(tune: Tune) -> Cut {
   // The row has all the pegs of every note that fits, and no others.
   claim every place: Place {
