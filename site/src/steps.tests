@@ -45,7 +45,7 @@ pub fn points(tab: BrowserTab, selector: Str) -> List<(F64, F64)> {
   path = tab.attribute(css(selector), "d") else ""
   path.split('M').list().filter_map(piece => {
     (x, rest) = piece.cut(' ')
-    y = (try rest).cut('v').0.cut('h').0
+    y = (try rest).cut('v').0.cut('h').0.cut('l').0
     some((try x.to_float(), try y.to_float()))
   })
 }

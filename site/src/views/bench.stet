@@ -6,6 +6,7 @@ import ../state/hand { Aim }
 import ../state/player
 import ../state/workshop
 import ./leg { Leg, hue, nanometers_a_unit, units }
+import ./pointer { is_plain_press }
 
 const lane_height = 11.0
 const leg_top = 228.0
@@ -80,7 +81,7 @@ pub view Bench(frame: Frame) {
     on.keydown={press_key(event)}
     on.keyup={if event.key == " " { hand.release(keyboard) }}
     on.blur={hand.release(keyboard)}
-    on.pointerdown={if event.button == 0 { hand.press(event.id, frame.aim(event)) }}
+    on.pointerdown={if is_plain_press(event) { hand.press(event.id, frame.aim(event)) }}
     on.pointermove={move_to(event.id, frame.aim(event))}
     on.pointerup={hand.release(event.id)}
     on.pointercancel={hand.release(event.id)}

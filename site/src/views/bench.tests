@@ -86,3 +86,11 @@ test "the keyboard can draw too" {
   tab.press("right")
   expect notes_on_leg(tab) == "E" and pegs(tab).last() == 529
 }
+
+test "a press that opens a menu uses no tool" {
+  tab = leg_with_pegs([])
+  tab.right_click(workbench)
+  tab.key_down("ctrl")
+  work(tab, [(300.0, 220.0)])
+  expect pegs(tab).is_empty()
+}

@@ -7,6 +7,7 @@ import ../state/workshop
 import ./grasshopper { Grasshopper }
 import ./leg { Leg, nanometers_a_unit, units }
 import ./lens { Lens }
+import ./pointer { is_plain_press }
 import ./scenery { Meadow, Wing }
 import ./song { Song }
 
@@ -20,7 +21,7 @@ var held_key: Direction? = none
 
 // The newest finger takes over, so a release that was never reported can't leave the leg stuck.
 fn take_hold(event: PointerEvent) {
-  if event.button != 0 { return }
+  if not is_plain_press(event) { return }
   player.wake()
   player.stop()
   @grip = Grip { pointer: event.id, client_x: event.client_x, place: player.hand }

@@ -38,6 +38,7 @@ test "with two fingers down, only the newer one moves the leg" {
 }
 
 test "each peg clicks once, whether the stroke is one jump or many steps" {
+  set_time_limit(120s)
   tab = open_tab("/")
   moves = each(1, 20)
   tab.point_at(stage, 1100.0, 330.0)

@@ -1,6 +1,6 @@
 import test_tabs { css, open_tab, wait }
 import ../speaker { Speaker }
-import ../steps { Listener, played, scrape, slid, text_of, twinkle_pegs }
+import ../steps { Listener, played, points, scrape, slid, text_of, twinkle_pegs }
 
 with test_tabs, Speaker = Listener {}
 
@@ -71,4 +71,14 @@ test "an arrow key scrapes until it's let go, or the focus leaves" {
   if each(true, false) { tab.key_up("left") } else { tab.focus(pace) }
   wait(1s)
   expect 280 <= slid(tab) <= 289
+}
+
+test "the song draws a later, higher note to the right and above, in its own color" {
+  tab = open_tab("/")
+  tab.click("Play")
+  wait(800ms)
+  c = points(tab, `.song path[stroke^="hsl(2 "]`)[0]
+  g = points(tab, `.song path[stroke^="hsl(178 "]`)[0]
+  expect g.0 > c.0 and g.1 < c.1
+  expect points(tab, ".wing-mark")[0].0.is_near(100.0 + F64(slid(tab)), 0.6)
 }
