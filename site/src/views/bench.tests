@@ -15,6 +15,7 @@ fn leg_with_pegs(places: [F64]) -> BrowserTab {
 test "a tap adds one peg, which then clicks once" {
   tab = leg_with_pegs([500.0, 200.0, 200.0])
   expect pegs(tab) == [200, 500] and text_of(tab, "#peg-count") == "2 pegs"
+  expect points(tab, "#stage .stout-pegs") == points(tab, "#stage .pegs")
   expect text_of(tab, "#hint") == "There’s no room for another peg there."
   scrape(tab, [900.0, 600.0])
   expect played().size == 1

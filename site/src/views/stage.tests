@@ -9,6 +9,8 @@ test "the leg follows a drag from anywhere, and stops at its ends" {
   expect slid(tab) == 39
   scrape(tab, [900.0, 600.0])
   expect slid(tab) == 339
+  (handle, picture) = (tab.bounding_box(css(".handle")), tab.bounding_box(stage))
+  expect (handle.x + handle.width / 2.0 - picture.x).is_near(1100.0 - 339.0, 1.0)
   scrape(tab, [100.0, 200.0])
   expect slid(tab) == 239
   scrape(tab, [1150.0, 20.0])

@@ -1,6 +1,6 @@
 import test_tabs { css, open_tab, wait }
 import ../speaker { Speaker }
-import ../steps { Listener, played, points, scrape, slid, text_of, twinkle_pegs }
+import ../steps { Listener, played, points, scrape, slid, stage, text_of, twinkle_pegs }
 
 with test_tabs, Speaker = Listener {}
 
@@ -81,4 +81,16 @@ test "the song draws a later, higher note to the right and above, in its own col
   g = points(tab, `.song path[stroke^="hsl(178 "]`)[0]
   expect g.0 > c.0 and g.1 < c.1
   expect points(tab, ".wing-mark")[0].0.is_near(100.0 + F64(slid(tab)), 0.6)
+}
+
+test "a button that's pressed right after a flick loses none of the flick's clicks" {
+  tab = open_tab("/")
+  tab.point_at(stage, 1100.0, 330.0)
+  tab.pointer_down()
+  tab.point_at(stage, 50.0, 330.0)
+  tab.pointer_up()
+  tab.click("Backward")
+  tab.set_frame_rate(10)
+  wait(6s)
+  expect played().size == 2 * twinkle_pegs
 }
