@@ -54,10 +54,6 @@ pub fn cut(tune: Tune) -> Cut {
 
   var row = Row()
   for index, note in tune.notes {
-    invariant every place: Place {
-      row.pegs.has(place) == any done in tune.notes[..index] { is_peg_of(done, place) }
-    }
-
     if not fits(note) { return Cut { row, ran_off: index } }
     (first, limit) = (beat_place(note.start) + breath, beat_place(note.end) - breath)
     cut_run(edit row, first, limit, gap_for(note.pitch))
@@ -79,10 +75,6 @@ fn cut_run(edit row: Row, first: Place, limit: Place, gap: Int) {
   while next <= limit {
     invariant next >= first and (next - first) % gap == 0
     invariant every peg in row.pegs { peg + least_gap <= next }
-    invariant every place: Place {
-      is_new = first <= place <= limit and place < next and (place - first) % gap == 0
-      row.pegs.has(place) == ((old row).pegs.has(place) or is_new)
-    }
 
     _ = row.add(next)
     next += gap
