@@ -14,12 +14,22 @@ pub table Direction | end: Place {
   backward          | 0
 }
 
+// Which pointer holds the leg, and where they both were when it took hold.
+pub data Grip { pointer: Int, client_x: F64, place: Place }
+
+// Only one thing moves the leg at a time. A grip that outlasted some other move would be out of
+// date, and would drag the leg back over pegs that the hand never crossed.
+type Stroke = resting | by_hand(Grip) | steady(Direction)
+
+var stroke = Stroke.resting
 var bow = Bow(start_of(workshop.row))
 pub var ear = Ear()
 pub var audio = Audio.asleep
 
+pub live grip: Grip? = if @stroke is :by_hand(held) { held } else { none }
+
 // The steady stroke that the grasshopper is making by itself, if any.
-pub var glide: Direction? = none
+pub live glide: Direction? = if @stroke is :steady(direction) { direction } else { none }
 
 // How many semitones faster than concert pitch that stroke is.
 pub var pace = 0
@@ -28,7 +38,6 @@ live glide_speed =
   (F64(steady_speed) * (F64(@pace) / 12.0).exp2()).round().to_int_clamped(1, leg_length)
 
 pub live position = @bow.route.position
-pub live hand = @bow.route.end()
 pub live now = @bow.time
 pub live sound = @ear.sound(@now)
 
@@ -45,22 +54,33 @@ pub fn wake() {
   @audio = if Speaker.wake() { :awake } else { :missing }
 }
 
-pub fn pull(to: Place) {
-  stop()
-  @bow.pull(to)
+// The newest finger takes over, so a release that was never reported can't leave the leg stuck.
+pub fn take_hold(pointer: Int, client_x: F64) {
+  wake()
+  @stroke = :by_hand(Grip { pointer, client_x, place: @bow.route.end() })
+}
+
+pub fn pull(to: Place) { @bow.pull(to) }
+
+pub fn let_go(pointer: Int) {
+  wake()
+  if @grip?.pointer == pointer { @stroke = :resting }
 }
 
 pub fn set_pace(semitones: Int) { @pace = semitones }
 
 pub fn start(direction: Direction) {
   wake()
-  @glide = direction
+  @stroke = :steady(direction)
 }
 
-pub fn stop() { @glide = none }
+// Ends a steady stroke, and leaves a hand's alone.
+pub fn stop() {
+  if @glide is not none { @stroke = :resting }
+}
 
 pub fn rewind() {
-  stop()
+  @stroke = :resting
   @bow.lift(start_of(workshop.row))
 }
 

@@ -1,7 +1,7 @@
 // Where the leg is scraped. The wing stays in the middle, and the leg slides under it.
 import browser
 import icons { Icon }
-import ../rules/row { Place, leg_length }
+import ../rules/row { leg_length }
 import ../state/player { Direction }
 import ../state/workshop
 import ./grasshopper { Grasshopper }
@@ -13,22 +13,14 @@ import ./song { Song }
 
 const stage_width = 1200.0
 
-// Which pointer holds the leg, and where they both were when it took hold.
-data Grip { pointer: Int, client_x: F64, place: Place }
-
-var grip: Grip? = none
 var held_key: Direction? = none
 
-// The newest finger takes over, so a release that was never reported can't leave the leg stuck.
 fn take_hold(event: PointerEvent) {
-  if not is_plain_press(event) { return }
-  player.wake()
-  player.stop()
-  @grip = Grip { pointer: event.id, client_x: event.client_x, place: player.hand }
+  if is_plain_press(event) { player.take_hold(event.id, event.client_x) }
 }
 
 fn follow(event: PointerEvent) {
-  held = @grip else return
+  held = player.grip else return
   if held.pointer != event.id { return }
   for client_x in path_of(event) {
     moved = (held.client_x - client_x) / event.width * stage_width * nanometers_a_unit
@@ -43,11 +35,6 @@ fn path_of(event: PointerEvent) -> List<F64> {
   moves.map(move => move.client_x) + [event.client_x]
 }
 
-fn let_go(event: PointerEvent) {
-  player.wake()
-  if @grip?.pointer == event.id { @grip = none }
-}
-
 // The tune reads from left to right, so it plays forward when the leg slides left.
 table direction_of(key: Str) -> Direction? {
   "ArrowLeft"  => :forward
@@ -59,6 +46,9 @@ fn press_key(event: KeyEvent) {
   direction = direction_of(event.key) else return
   if event.alt or event.meta { return }
   event.prevent_default()
+
+  // A key that's still down mustn't start a stroke again once something else has ended it.
+  if event.repeat { return }
   player.start(direction)
   @held_key = direction
 }
@@ -72,7 +62,7 @@ pub view Stage() {
 
   <div
     class="stage"
-    class.held={@grip is not none}
+    class.held={player.grip is not none}
     tabindex="0"
     role="application"
     aria-label="Drag, or hold the left or right arrow key, to scrape the leg"
@@ -90,9 +80,9 @@ pub view Stage() {
       on.pointermove={follow(event)}
       on.pointerup={
         follow(event)
-        let_go(event)
+        player.let_go(event.id)
       }
-      on.pointercancel={let_go(event)}
+      on.pointercancel={player.let_go(event.id)}
     >
       <Meadow/>
       <Song clicks={player.ear.recent} now={player.now}/>

@@ -28,6 +28,13 @@ test "an interrupted touch lets go of the leg" {
   expect slid(tab) == 139 and tab.count(css(".held")) == 0
 }
 
+test "a press that opens a menu doesn't take hold of the leg" {
+  tab = open_tab("/")
+  tab.key_down("ctrl")
+  scrape(tab, [900.0, 600.0])
+  expect slid(tab) == 39 and played().is_empty()
+}
+
 test "with two fingers down, only the newer one moves the leg" {
   tab = open_tab("/")
   tab.finger_down(stage, 900.0, 330.0)
@@ -59,6 +66,29 @@ test "four strokes between two frames are all heard" {
   tab = open_tab("/")
   scrape(tab, [1100.0, 50.0, 1150.0, 50.0, 1150.0])
   expect played().size == 4 * twinkle_pegs and slid(tab) == 0
+}
+
+test "a new row ends a stroke by hand, though the hand goes on moving" {
+  (panel, button, start, pegs_ahead) =
+    each(("Draw the pegs", "Even", 58, 5), ("Cut a tune", "Ode to Joy", 39, 26))
+  tab = open_tab("/")
+  tab.click(panel)
+  tab.point_at(stage, 900.0, 330.0)
+  tab.pointer_down()
+  tab.point_at(stage, 500.0, 330.0)
+
+  // The leg is on its way, and still owes most of its clicks.
+  wait(100ms)
+  so_far = played().size
+  expect so_far > 0
+  tab.press_in(button, "enter")
+  tab.point_at(stage, 490.0, 330.0)
+  tab.pointer_up()
+  wait(300ms)
+  expect played().size == so_far and slid(tab) == start
+
+  scrape(tab, [900.0, 860.0])
+  expect played().size == so_far + pegs_ahead
 }
 
 test "a touch screen asks for a tap first" {

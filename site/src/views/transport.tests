@@ -63,6 +63,34 @@ test "taking hold of the leg stops the steady stroke" {
   expect tab.is_visible("Play") and played().is_empty()
 }
 
+test "a steady stroke takes the leg from the hand, which then can't drag it back" {
+  tab = open_tab("/")
+  tab.point_at(stage, 900.0, 330.0)
+  tab.pointer_down()
+  if each(true, false) { tab.press_in("Play", "enter") } else { tab.key_down("left") }
+  tab.set_frame_rate(10)
+  wait(1s)
+  tab.point_at(stage, 899.0, 330.0)
+  tab.pointer_up()
+  wait(4s)
+  expect played().size == twinkle_pegs and slid(tab) == 1000
+}
+
+test "an arrow key that the hand took over from can't take the leg back" {
+  tab = open_tab("/")
+  tab.focus(css(".stage"))
+  tab.key_down("left")
+  tab.point_at(stage, 900.0, 330.0)
+  tab.pointer_down()
+  tab.key_repeat("left")
+  wait(300ms)
+  expect played().is_empty()
+  tab.key_up("left")
+  tab.point_at(stage, 800.0, 330.0)
+  wait(1s)
+  expect slid(tab) == 139
+}
+
 test "an arrow key scrapes until it's let go, or the focus leaves" {
   tab = open_tab("/")
   tab.focus(css(".stage"))
