@@ -7,6 +7,12 @@ import ./row { Place, Row, crosses, leg_length }
 // `time` is in microseconds since the bow was made.
 pub data Click { peg: Place, time: Int }
 
+// Whether the clicks all come between two times, and none comes before the one ahead of it.
+spec fn are_in_order(clicks: [Click], start: Int, end: Int) -> Bool {
+  (every click in clicks { start <= click.time <= end })
+    and every i in 1..clicks.size { clicks[i - 1].time <= clicks[i].time }
+}
+
 // Speeds are in nanometers a millisecond. At the top one, the whole leg takes a tenth of a second.
 const top_speed = 100_000
 const least_speed = 20
@@ -67,6 +73,35 @@ pub fn Bow.follow(edit self, row: Row, milliseconds: Size) -> List<Click> {
   clicks
 }
 
+// A stroke that leaves `from` at the time `start`, and keeps one speed all the way to `to`.
+pub data SteadyStroke { from: Place, to: Place, start: Int, speed: Place } where speed > 0
+
+// Whether a click comes in the very microsecond in which the stroke reaches its peg.
+pub spec fn SteadyStroke.makes(self, click: Click) -> Bool {
+  crosses(@from, @to, click.peg) and is_on_time(click, @from, @start, @speed)
+}
+
+spec fn is_on_time(click: Click, from: Int, start: Int, speed: Int) -> Bool {
+  elapsed = click.time - start
+  elapsed * speed <= (click.peg - from).abs() * 1000 < (elapsed + 1) * speed
+}
+
+// Whether the leg is just where the stroke should have brought it by now.
+spec fn Bow.is_making(self, stroke: SteadyStroke) -> Bool {
+  place = @route.position
+  due = min((@time - stroke.start) * stroke.speed, (stroke.to - stroke.from).abs() * 1000)
+  min(stroke.from, stroke.to) <= place <= max(stroke.from, stroke.to)
+    and (place - stroke.from).abs() * 1000 == due
+}
+
+// The time between any two clicks of a steady stroke is their gap over its speed, to within a
+// microsecond.
+pub proof fn time_follows_gap(stroke: SteadyStroke, one: Click, other: Click) {
+  require stroke.makes(one) and stroke.makes(other)
+  claim ((other.time - one.time).abs() * stroke.speed - (other.peg - one.peg).abs() * 1000).abs()
+    < stroke.speed
+}
+
 // Moves the leg by itself, at a perfectly steady speed, toward the knee or the hip.
 pub fn Bow.glide(edit self, row: Row, to: Place, speed: Place, milliseconds: Size) -> List<Click> {
   require @route.is_done() and speed > 0
@@ -74,6 +109,16 @@ pub fn Bow.glide(edit self, row: Row, to: Place, speed: Place, milliseconds: Siz
   claim every place: Place {
     result.count(click => click.peg == place)
       == Int(row.pegs.has(place) and crosses(old @route.position, @route.position, place))
+  }
+
+  claim @time == old @time + milliseconds * 1000
+  claim are_in_order(result, old @time, @time)
+
+  // A stroke that's under way stays on schedule, so it doesn't matter how it's split into frames.
+  claim every stroke: SteadyStroke {
+    if stroke.to == to and stroke.speed == speed and (old self).is_making(stroke) {
+      @is_making(stroke) and every click in result { stroke.makes(click) }
+    }
   }
 
   from = @route.position
@@ -86,6 +131,12 @@ pub fn Bow.glide(edit self, row: Row, to: Place, speed: Place, milliseconds: Siz
 
 // Gives each peg the moment at which a leg that left `from` at the time `start` reaches it.
 fn timed(pegs: [Place], from: Place, start: Int, speed: Int) -> List<Click> {
+  proved require speed > 0
+  claim result.size == pegs.size
+  claim every i, click in result {
+    click.peg == pegs[i] and is_on_time(click, from, start, speed)
+  }
+
   claim every place: Place {
     result.count(click => click.peg == place) == pegs.count(peg => peg == place)
   }

@@ -1,6 +1,7 @@
 // Cuts a row of pegs for a tune. Every beat gets the same length of leg, so a steady stroke keeps
 // the tune's rhythm as well as its intervals.
-import ./pitch { gap_for }
+import ./bow { Click, SteadyStroke, time_follows_gap }
+import ./pitch { gap_for, steady_speed }
 import ./row { Place, Row, least_gap, leg_length }
 import ./tune { Note, Tune }
 
@@ -40,6 +41,53 @@ pub proof fn a_note_that_fits_can_be_heard(note: Note) {
   claim every count in 0..25 {
     is_peg_of(note, run_up + note.start * beat_length + breath + count * gap_for(note.pitch))
   }
+}
+
+// Whether a stroke makes these two clicks, on pegs that are 24 of a note's gaps apart. Every note
+// that fits has that many.
+spec fn spans(stroke: SteadyStroke, note: Note, clicks: (Click, Click)) -> Bool {
+  (first, last) = clicks
+  stroke.makes(first) and stroke.makes(last) and last.peg - first.peg == 24 * gap_for(note.pitch)
+}
+
+spec fn time_between(clicks: (Click, Click)) -> Int { (clicks.1.time - clicks.0.time).abs() }
+
+// In either direction, and at up to four times concert pitch, the times that two notes take for
+// their clicks are in the ratio of their gaps. One part in 5,000 is about a third of a cent.
+pub proof fn a_steady_stroke_keeps_intervals(
+  stroke: SteadyStroke,
+  one: Note,
+  one_clicks: (Click, Click),
+  other: Note,
+  other_clicks: (Click, Click),
+) {
+  require stroke.speed <= 4 * steady_speed
+  require spans(stroke, one, one_clicks) and spans(stroke, other, other_clicks)
+
+  spec ideal = time_between(one_clicks) * gap_for(other.pitch)
+  claim (time_between(other_clicks) * gap_for(one.pitch) - ideal).abs() * 5_000 < ideal
+
+  time_follows_gap(stroke, one_clicks.0, one_clicks.1)
+  time_follows_gap(stroke, other_clicks.0, other_clicks.1)
+  rounding_keeps_ratio(
+    stroke.speed,
+    gap_for(one.pitch),
+    time_between(one_clicks),
+    gap_for(other.pitch),
+    time_between(other_clicks),
+  )
+}
+
+proof fn rounding_keeps_ratio(speed: Int, gap: Int, time: Int, other_gap: Int, other_time: Int) {
+  require 0 < speed <= 10_000 and gap >= least_gap and other_gap >= least_gap
+  require (time * speed - 24_000 * gap).abs() < speed
+  require (other_time * speed - 24_000 * other_gap).abs() < speed
+  claim (other_time * gap - time * other_gap).abs() * 5_000 < time * other_gap
+
+  error = (other_time * gap - time * other_gap).abs()
+  prove error * speed <= 10_000 * (gap + other_gap)
+  prove 10_000 * (gap + other_gap) <= 4 * gap * other_gap
+  prove 20_000 * gap * other_gap < time * speed * other_gap
 }
 
 pub fn cut(tune: Tune) -> Cut {

@@ -71,6 +71,7 @@ pub fn Row.crossed(self, from: Place, to: Place) -> List<Place> {
       == if @pegs.has(place) and crosses(from, to, place) { 1 } else { 0 }
   }
 
+  claim every peg in result { @pegs.has(peg) and crosses(from, to, peg) }
   claim every i in 1..result.size { (result[i - 1] < result[i]) == (from < to) }
 
   met = @pegs.filter(peg => crosses(from, to, peg))

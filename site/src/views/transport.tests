@@ -43,6 +43,20 @@ test "the same pegs are clicks, a rattle or a note, as the stroke speeds up" {
   expect text_of(tab, "#sound") == "The note C 65 clicks a second"
 }
 
+test "a steady stroke reaches the speaker in exact time, though the frames slow down and stall" {
+  tab = open_tab("/")
+  tab.click("Even")
+
+  // This is four times concert pitch, the most for which the intervals are proved.
+  tab.type(pace, tab.attribute(pace, "max") else panic("the slider has no end"))
+  tab.click(each("Play", "Backward"))
+  wait(200ms)
+  tab.set_frame_rate(4)
+  wait(3s)
+  times = played()
+  expect times == List.filled_by(100, i => times[0] + 9_000 * i)
+}
+
 test "stopping and going on neither loses a click nor repeats one" {
   tab = open_tab("/")
   tab.click("Play")
