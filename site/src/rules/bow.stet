@@ -25,6 +25,8 @@ const flow = 0.028
 type Smoothing { gathering: F64 = 0.0, moving: F64 = 0.0 }
 
 fn Smoothing.next_speed(edit self, distance_left: Int) -> Place {
+  claim 0 < least_speed <= result
+
   waiting = F64(distance_left) - @gathering - @moving
   speed = flow * @moving
   @moving += flow * @gathering - speed
@@ -62,8 +64,20 @@ pub fn Bow.follow(edit self, row: Row, milliseconds: Size) -> List<Click> {
       == if row.pegs.has(place) { (old @route).owed(place) - @route.owed(place) } else { 0 }
   }
 
+  claim @time == old @time + milliseconds * 1000
+  claim are_in_order(result, old @time, @time)
+
+  // Whatever the smoothing does, the leg gains on the hand until it has caught up.
+  claim @route.is_done()
+    or 0 < @route.lag(least_speed) <= (old @route).lag(least_speed) - least_speed * milliseconds
+
   var clicks = List<Click>()
-  for _ in 0..milliseconds {
+  for tick in 0..milliseconds {
+    invariant @time == old @time + tick * 1000
+    invariant are_in_order(clicks, old @time, @time)
+    invariant @route.is_done()
+      or @route.lag(least_speed) <= (old @route).lag(least_speed) - least_speed * tick
+
     speed = @smoothing.next_speed(@route.length())
     from = @route.position
     clicks.append(timed(@route.advance(row, speed), from, @time, speed))

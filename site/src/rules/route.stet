@@ -22,6 +22,18 @@ proof fn one_more_stop(from: Place, stops: [Place], to: Place) {
 // How many times the hand has crossed a place that the leg has yet to cross.
 pub spec fn Route.owed(self, place: Place) -> Int { crossings(@position, @stops, place) }
 
+spec fn trip_length(from: Int, stops: [Place]) -> Int {
+  claim result >= 0
+
+  first = stops.first() else return 0
+  (first - from).abs() + trip_length(first, stops[1..])
+}
+
+// How far behind the leg is. A stop can cut a step short, so each counts as one more `step`.
+pub spec fn Route.lag(self, step: Place) -> Int {
+  trip_length(@position, @stops) + step * @stops.size
+}
+
 pub fn Route.new(position: Place) -> Route {
   claim result.position == position and result.is_done()
 
@@ -75,6 +87,14 @@ pub fn Route.advance(edit self, row: Row, distance: Place) -> List<Place> {
     result.count(peg => peg == place)
       == if row.pegs.has(place) { (old self).owed(place) - @owed(place) } else { 0 }
   }
+
+  claim every peg in result { crosses(old @position, @position, peg) }
+  claim every i in 1..result.size {
+    (result[i - 1] - old @position).abs() <= (result[i] - old @position).abs()
+  }
+
+  claim every step in 0..=distance { @is_done() or @lag(step) <= (old self).lag(step) - step }
+  claim if (old self).is_done() { @is_done() }
 
   stop = @stops.first() else return []
   from = @position
