@@ -1,8 +1,11 @@
 // What a listener makes of the last few seconds of clicks.
 import ./bow { Click }
 
+// Clicks are timed to the microsecond, so none can come faster than this.
+pub type Rate = F64 where 0.0 <= it <= 1_000_000.0
+
 // `time` is in microseconds. `rate` is in clicks a second, and is 0 for a click on its own.
-pub data Heard { time: Int, rate: F64 }
+pub data Heard { time: Int, rate: Rate }
 
 pub type Sound = silence | one_click | separate_clicks(F64) | rattle(F64) | note(F64)
 
@@ -34,7 +37,7 @@ pub fn Ear.hear(edit self, clicks: [Click]) -> List<Heard> {
   fresh
 }
 
-fn Ear.rate_at(self, time: Int) -> F64 {
+fn Ear.rate_at(self, time: Int) -> Rate {
   last = @recent.last() else return 0.0
   pause = time - last.time
   if pause > longest_pause { 0.0 } else { 1_000_000.0 / F64(max(pause, 1)) }
