@@ -1,0 +1,121 @@
+// Serves the built site, and drives Chromium through its DevTools pipe.
+import { spawn, spawnSync } from "node:child_process";
+import { once } from "node:events";
+import { mkdtemp, readFile, rm } from "node:fs/promises";
+import { createServer } from "node:http";
+import { tmpdir } from "node:os";
+import { extname, join } from "node:path";
+import { setTimeout as sleep } from "node:timers/promises";
+
+const { SITE, CHROME, CHROME_PATH, STET_NO_BROWSER_SANDBOX } = process.env;
+const contentTypes = { ".html": "text/html", ".js": "text/javascript", ".css": "text/css" };
+const timeLimit = 300_000;
+
+async function serve(request, response) {
+  const { pathname } = new URL(request.url, "http://127.0.0.1");
+  const file = join(SITE, pathname === "/" ? "index.html" : pathname);
+  const body = await readFile(file).catch(() => null);
+  const type = contentTypes[extname(file)] ?? "text/plain";
+  response.writeHead(body ? 200 : 404, { "content-type": type }).end(body);
+}
+
+function findChromium() {
+  const names = ["chromium", "chromium-browser", "google-chrome", "chrome-headless-shell"];
+  const found = [CHROME, CHROME_PATH, ...names].find(
+    (name) => name && !spawnSync(name, ["--version"]).error,
+  );
+  if (!found) throw new Error("Chromium isn't on PATH, and CHROME_PATH doesn't name it.");
+  return found;
+}
+
+// Returns a function that sends one command, and waits for its result.
+function connect(child) {
+  const waiting = [];
+  let unread = "";
+  child.stdio[4].setEncoding("utf8").on("data", (text) => {
+    const messages = (unread + text).split("\0");
+    unread = messages.pop();
+    for (const { id, result, error } of messages.map((message) => JSON.parse(message))) {
+      if (error) waiting[id]?.reject(new Error(error.message));
+      else waiting[id]?.resolve(result);
+    }
+  });
+  child.on("exit", () => waiting.forEach(({ reject }) => reject(new Error("Chromium has gone."))));
+
+  return (method, params, sessionId) => {
+    const id = waiting.push(Promise.withResolvers()) - 1;
+    child.stdio[3].write(JSON.stringify({ id, method, params, sessionId }) + "\0");
+    return waiting[id].promise;
+  };
+}
+
+export async function startChromium() {
+  const program = findChromium();
+  const server = createServer(serve).listen(0, "127.0.0.1").unref();
+  await once(server, "listening");
+  const profile = await mkdtemp(join(tmpdir(), "fiddle-"));
+  const flags = ["--headless", "--remote-debugging-pipe", "--disable-background-networking"];
+  if (STET_NO_BROWSER_SANDBOX) flags.push("--no-sandbox");
+  const child = spawn(program, [...flags, `--user-data-dir=${profile}`], {
+    stdio: ["ignore", "ignore", "ignore", "pipe", "pipe"],
+    timeout: timeLimit,
+  });
+  const exited = once(child, "exit");
+  const send = connect(child);
+
+  return {
+    // Opens the page with empty storage. `setUp` runs there first, and is given `settings`.
+    async open(setUp, settings) {
+      const { browserContextId } = await send("Target.createBrowserContext");
+      const blank = { url: "about:blank", browserContextId, width: 1280, height: 1000 };
+      const { targetId } = await send("Target.createTarget", blank);
+      const { sessionId } = await send("Target.attachToTarget", { targetId, flatten: true });
+      const tab = new Tab((method, params) => send(method, params, sessionId));
+      await tab.send("Page.enable");
+      await tab.send("Page.addScriptToEvaluateOnNewDocument", { source: call(setUp, [settings]) });
+      await tab.send("Page.navigate", { url: `http://127.0.0.1:${server.address().port}/` });
+      while (!(await tab.run(() => document.querySelector("main") !== null))) await sleep(20);
+      return tab;
+    },
+
+    async close() {
+      await Promise.allSettled([send("Browser.close"), exited]);
+      server.close();
+      await rm(profile, { recursive: true, force: true, maxRetries: 10 });
+    },
+  };
+}
+
+const call = (code, args) => `(${code})(...${JSON.stringify(args)})`;
+
+class Tab {
+  constructor(send) {
+    this.send = send;
+  }
+
+  // Calls a function inside the page.
+  async run(code, ...args) {
+    const request = { expression: call(code, args), awaitPromise: true, returnByValue: true };
+    const { result, exceptionDetails } = await this.send("Runtime.evaluate", request);
+    if (exceptionDetails) throw new Error(exceptionDetails.exception.description);
+    return result.value;
+  }
+
+  box(selector) {
+    return this.run((selector) => {
+      const element = document.querySelector(selector);
+      element.scrollIntoView({ block: "nearest", behavior: "instant" });
+      return element.getBoundingClientRect().toJSON();
+    }, selector);
+  }
+
+  mouse(type, x, y) {
+    return this.send("Input.dispatchMouseEvent", { type, x, y, button: "left", clickCount: 1 });
+  }
+
+  async click(selector) {
+    const { x, y, width, height } = await this.box(selector);
+    await this.mouse("mousePressed", x + width / 2, y + height / 2);
+    await this.mouse("mouseReleased", x + width / 2, y + height / 2);
+  }
+}

@@ -1,0 +1,81 @@
+#!/usr/bin/env node
+// Plays the built page in Chromium, and counts the clicks in what comes out of Web Audio. A page
+// test can't hear past the Speaker port.
+import assert from "node:assert/strict";
+import { after, before, test } from "node:test";
+import { startChromium } from "./chromium.mjs";
+import { findClicks, openStudio, record, wait } from "./studio.mjs";
+
+let chromium, oneClick;
+
+before(async () => {
+  chromium = await startChromium();
+  const tab = await openStudio(chromium, [1_000_000]);
+  await tab.click(".play-forward");
+  await wait(tab, 200);
+  oneClick = await record(tab);
+});
+
+after(() => chromium?.close());
+
+const comb = (gap) => Array.from({ length: 10_000_000 / gap }, (_, i) => (i + 1) * gap);
+const peak = (samples) => samples.reduce((most, sample) => Math.max(most, Math.abs(sample)), 0);
+const heard = async (tab) => findClicks(await record(tab), oneClick);
+
+// The rate of each unbroken run of clicks.
+function notes(times) {
+  const runs = [];
+  for (const [i, time] of times.entries()) {
+    if (i === 0 || time - times[i - 1] > 20) runs.push([]);
+    runs.at(-1).push(time);
+  }
+  return runs.map((run) => Math.round((1000 * (run.length - 1)) / (run.at(-1) - run[0])));
+}
+
+// Presses near the stage's right edge. Places are in thousandths of the leg, to the left of there.
+async function takeHold(tab) {
+  const stage = await tab.box("#stage");
+  const xOf = (place) => stage.x + ((1100 - place) * stage.width) / 1200;
+  const y = stage.y + stage.height / 2;
+  await tab.mouse("mousePressed", xOf(0), y);
+  return {
+    letGoAt: (place) => tab.mouse("mouseReleased", xOf(place), y),
+  };
+}
+
+test("one peg makes one short sound, which is loud enough to hear", () => {
+  const isLoud = (sample) => Math.abs(sample) > 0.05;
+  assert.ok(0.3 < peak(oneClick) && peak(oneClick) < 1);
+  assert.ok(oneClick.findLastIndex(isLoud) - oneClick.findIndex(isLoud) < 480);
+});
+
+test("Play sounds each peg and each pitch of the tune, though the frames are uneven", async () => {
+  const tab = await openStudio(chromium);
+  await tab.click(".play-forward");
+  await wait(tab, 4200, [17, 16, 33, 8, 50]);
+  const times = await heard(tab);
+  const [C, D, E, F, G, A] = [131, 147, 165, 175, 196, 220];
+  assert.equal(times.length, 552);
+  assert.deepEqual(notes(times), [C, C, G, G, A, A, G, F, F, E, E, D, D, C]);
+});
+
+test("a flick along the fullest row sounds all 2,000 pegs, and doesn't distort", async () => {
+  const tab = await openStudio(chromium, comb(5_000));
+  await (await takeHold(tab)).letGoAt(1050);
+  await wait(tab, 800);
+  const recording = await record(tab);
+  assert.equal(findClicks(recording, oneClick).length, 2000);
+  assert.ok(peak(recording) < 1);
+});
+
+test("a stall makes one pause in the sound, and loses no click", async () => {
+  const tab = await openStudio(chromium, comb(20_000).slice(0, 100));
+  await tab.click(".play-forward");
+  await wait(tab, 300);
+  await wait(tab, 2000, [2000]);
+  await wait(tab, 800, [17, 40]);
+  const times = await heard(tab);
+  const pauses = times.slice(1).map((time, i) => time - times[i]);
+  assert.equal(times.length, 100);
+  assert.equal(pauses.filter((pause) => Math.abs(pause - 8) > 0.01).length, 1);
+});
