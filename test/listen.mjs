@@ -39,6 +39,14 @@ async function takeHold(tab) {
   const y = stage.y + stage.height / 2;
   await tab.mouse("mousePressed", xOf(0), y);
   return {
+    // Chromium joins real moves only when they beat a frame, so this makes the joined event itself.
+    moveWithinOneFrame: (places) =>
+      tab.run((xs, clientY) => {
+        const at = (clientX) => ({ clientX, clientY, pointerId: 1, buttons: 1, bubbles: true });
+        const coalescedEvents = xs.map((x) => new PointerEvent("pointermove", at(x)));
+        const event = new PointerEvent("pointermove", { ...at(xs.at(-1)), coalescedEvents });
+        document.querySelector("#stage").dispatchEvent(event);
+      }, places.map(xOf), y),
     letGoAt: (place) => tab.mouse("mouseReleased", xOf(place), y),
   };
 }
@@ -78,4 +86,33 @@ test("a stall makes one pause in the sound, and loses no click", async () => {
   const pauses = times.slice(1).map((time, i) => time - times[i]);
   assert.equal(times.length, 100);
   assert.equal(pauses.filter((pause) => Math.abs(pause - 8) > 0.01).length, 1);
+});
+
+test("a hand that turns within one frame sounds each peg that it crossed", async () => {
+  const tab = await openStudio(chromium, comb(1_000_000));
+  const hand = await takeHold(tab);
+  await hand.moveWithinOneFrame([450, 150, 750, 250]);
+  await hand.letGoAt(250);
+  await wait(tab, 1000);
+  assert.equal((await heard(tab)).length, 5 + 3 + 6 + 5);
+});
+
+test("a browser that can't list a frame's moves still follows the hand", async () => {
+  const tab = await openStudio(chromium, comb(1_000_000));
+  await tab.run(() => delete PointerEvent.prototype.getCoalescedEvents);
+  await (await takeHold(tab)).moveWithinOneFrame([450]);
+  await wait(tab, 1000);
+  assert.equal((await heard(tab)).length, 5);
+});
+
+test("the piano's A hums at 440 Hz", async () => {
+  const tab = await openStudio(chromium);
+  await tab.click("[role=tab]:last-of-type");
+  await wait(tab, 50);
+  await tab.click(".key:nth-of-type(10)");
+  const recording = await record(tab);
+  const start = recording.findIndex((sample) => sample !== 0);
+  const halfSecond = recording.slice(start, start + 24_000);
+  const waves = halfSecond.filter((sample, i) => sample > 0 && halfSecond[i + 1] <= 0);
+  assert.equal(waves.length, 440 / 2);
 });

@@ -1,3 +1,5 @@
+import ./scores { Entry, Meant, score }
+
 fn pitches(text: Str) -> List<Int> { parse(text).notes.map(note => Int(note.pitch)) }
 
 fn timing(text: Str) -> Text {
@@ -13,6 +15,13 @@ expect pitches("  ").is_empty()
 expect timing("C - - D . E") == "0-3 3-4 5-6"
 expect timing(". C . - D") == "1-2 4-5"
 expect timing("C—D…E") == timing("C--D...E")
+
+test "any tune is read as it was meant, however it's spaced" (entries: List<Entry>) {
+  (text, meant) = score(entries, between: each(" ", "", ", ", " | "))
+  expect parse(text).notes
+      .map(note => Meant { name: note.name, pitch: note.pitch, start: note.start, end: note.end })
+    == meant
+}
 
 expect parse("C H") fails Mistake.not_a_note("H")
 expect parse("C #") fails Mistake.not_a_note("#")

@@ -1,4 +1,5 @@
 import test_tabs { BrowserTab, css, open_tab, wait }
+import ../rules/scores { Entry, score }
 import ../speaker { Speaker }
 import ../steps { Listener, notes_on_leg, played, points, slid, text_of }
 
@@ -32,6 +33,33 @@ test "the page names the note that ran off, and cuts those before it" {
   expect text_of(tab, "#verdict")
     == "Note 5, B♭, ran off the leg. It ends on beat 17, and there’s room for 16."
   expect text_of(tab, ".ran-off") == "B♭ A" and notes_on_leg(tab) == "C D E F"
+}
+
+type Ending = List<Entry> where it.size <= 8
+
+test "whatever a tune ends with, the page names the first note past beat 16, if any" (
+  ending: Ending,
+) {
+  set_time_limit(120s)
+  opening = Entry { rests: 2, letter: :c, accidental: :natural, is_high: false, holds: 2 }
+  (text, notes) = score(List.filled(2, opening) + ending)
+  tab = open_panel()
+  tab.store(:local, "fiddle-tune", "\"{text}\"")
+  expect tab.texts(css(".ran-off")) == notes.filter(note => note.end > 16).map(note => note.name)
+  if notes.find_where(note => note.end > 16) is some(index) {
+    expect text_of(tab, "#verdict strong")
+      == "Note {index + 1}, {notes[index].name}, will run off the leg."
+  } else {
+    expect text_of(tab, "#verdict").starts_with("It fits")
+  }
+}
+
+test "a tune whose very first note runs off says so, and leaves the leg bare" {
+  tab = open_panel()
+  tab.type("Your tune", "G ---- ---- ---- ----")
+  tab.press("enter")
+  expect text_of(tab, "#verdict strong") == "Note 1, G, ran off the leg."
+  expect text_of(tab, "#peg-count") == "0 pegs"
 }
 
 test "a tune that can't be read is explained, and isn't cut" {
