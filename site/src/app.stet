@@ -1,6 +1,7 @@
 import icons { Icon }
 import widgets/shortcuts
 import widgets/tabs
+import ./rules/bow { Bow }
 import ./speaker { Speaker, WebAudio }
 import ./state/hand
 import ./state/player
@@ -12,6 +13,10 @@ import ./views/transport { Transport }
 import ./views/tune_panel { TunePanel }
 
 with Speaker = WebAudio {}
+
+// No handler can sound a click that the leg didn't make, or find a new way to move it in silence.
+claim never uses Speaker.play except [player.advance]
+claim never uses Bow.lift except [player.rewind, player.play_or_stop]
 
 const commands = [
   shortcuts.Command { id: Step.undo, label: "Undo", keys: "mod+z" },

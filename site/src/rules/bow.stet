@@ -52,7 +52,11 @@ pub fn Bow.pull(edit self, to: Place) {
 }
 
 // Lifts the leg off the wing, and sets it down somewhere else. That crosses nothing.
-pub fn Bow.lift(edit self, to: Place) { @route = Route(to) }
+pub fn Bow.lift(edit self, to: Place) {
+  claim @route.position == to and @route.is_done()
+
+  @route = Route(to)
+}
 
 // Follows the hand for a while.
 pub fn Bow.follow(edit self, row: Row, milliseconds: Size) -> List<Click> {

@@ -10,8 +10,15 @@ pub fn draw(edit row: Row, from: Place, to: Place, gap: Place) -> Place {
   // Drawing never harms a peg that's out of its way.
   claim every peg in (old row).pegs { is_in_the_way(peg, from, to) or row.pegs.has(peg) }
 
+  // Nor does it put one there.
+  claim every peg in row.pegs { is_in_the_way(peg, from, to) or (old row).pegs.has(peg) }
+
   var last = from
   while (to - last).abs() >= gap {
+    invariant min(from, to) <= last <= max(from, to)
+    invariant every peg in (old row).pegs { is_in_the_way(peg, from, to) or row.pegs.has(peg) }
+    invariant every peg in row.pegs { is_in_the_way(peg, from, to) or (old row).pegs.has(peg) }
+
     if to > last {
       row.remove(last + 1, last + gap + least_gap - 1)
       last += gap
@@ -32,6 +39,13 @@ spec fn is_in_the_way(peg: Int, from: Int, to: Int) -> Bool {
 
 // Removes the one peg that's nearest to a place, if any is within reach.
 pub fn pluck(edit row: Row, place: Place, reach: Place) {
+  spec was_near = any peg in (old row).pegs { (peg - place).abs() <= reach }
+  claim row.pegs.size == (old row).pegs.size - Int(was_near)
+  claim every peg in (old row).pegs {
+    row.pegs.has(peg)
+      or every other in (old row).pegs { (peg - place).abs() <= (other - place).abs() }
+  }
+
   nearest = row.pegs.min_by(peg => (peg - place).abs()) else return
   if (nearest - place).abs() <= reach { row.remove(nearest, nearest) }
 }
