@@ -17,6 +17,17 @@ test "the leg follows a drag from anywhere, and stops at its ends" {
   expect slid(tab) == 1000
 }
 
+test "on a phone, the handle stays under the finger" {
+  tab = open_tab("/")
+  tab.resize(390, 800)
+  before = tab.bounding_box(css(".handle")).x
+
+  // The phone shows 720 units of the stage, so this is half its width.
+  scrape(tab, [800.0, 440.0])
+  moved = before - tab.bounding_box(css(".handle")).x
+  expect moved.is_near(tab.bounding_box(stage).width / 2.0, 1.0)
+}
+
 test "an interrupted touch lets go of the leg" {
   tab = open_tab("/")
   tab.finger_down(stage, 900.0, 330.0)
@@ -68,6 +79,19 @@ test "four strokes between two frames are all heard" {
   expect played().size == 4 * twinkle_pegs and slid(tab) == 0
 }
 
+test "taking hold again before the leg has caught up goes on from where the hand left it" {
+  tab = open_tab("/")
+  for _ in 0..3 {
+    tab.point_at(stage, 900.0, 330.0)
+    tab.pointer_down()
+    tab.point_at(stage, 585.0, 330.0)
+    tab.pointer_up()
+  }
+
+  wait(1s)
+  expect played().size == twinkle_pegs and slid(tab) == 984
+}
+
 test "a new row ends a stroke by hand, though the hand goes on moving" {
   (panel, button, start, pegs_ahead) =
     each(("Draw the pegs", "Even", 58, 5), ("Cut a tune", "Ode to Joy", 39, 26))
@@ -89,6 +113,17 @@ test "a new row ends a stroke by hand, though the hand goes on moving" {
 
   scrape(tab, [900.0, 860.0])
   expect played().size == so_far + pegs_ahead
+}
+
+test "Undo changes the pegs under a stroke, and the stroke goes on" {
+  tab = open_tab("/")
+  tab.click("Clear the leg")
+  tab.point_at(stage, 1100.0, 330.0)
+  tab.pointer_down()
+  tab.press("ctrl+z")
+  tab.point_at(stage, 50.0, 330.0)
+  wait(1s)
+  expect played().size == twinkle_pegs
 }
 
 test "a touch screen asks for a tap first" {
