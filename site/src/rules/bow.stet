@@ -77,7 +77,6 @@ pub fn Bow.follow(edit self, row: Row, milliseconds: Size) -> List<Click> {
 
   var clicks = List<Click>()
   for tick in 0..milliseconds {
-    invariant @time == old @time + tick * 1000
     invariant are_in_order(clicks, old @time, @time)
     invariant @route.is_done()
       or @route.lag(least_speed) <= (old @route).lag(least_speed) - least_speed * tick

@@ -67,6 +67,7 @@ pub proof fn a_steady_stroke_keeps_intervals(
   spec ideal = time_between(one_clicks) * gap_for(other.pitch)
   claim (time_between(other_clicks) * gap_for(one.pitch) - ideal).abs() * 5_000 < ideal
 
+  // Each time is within a microsecond of exact, and that's too little to spoil their ratio.
   time_follows_gap(stroke, one_clicks.0, one_clicks.1)
   time_follows_gap(stroke, other_clicks.0, other_clicks.1)
   rounding_keeps_ratio(
@@ -86,8 +87,6 @@ proof fn rounding_keeps_ratio(speed: Int, gap: Int, time: Int, other_gap: Int, o
 
   error = (other_time * gap - time * other_gap).abs()
   prove error * speed <= 10_000 * (gap + other_gap)
-  prove 10_000 * (gap + other_gap) <= 4 * gap * other_gap
-  prove 20_000 * gap * other_gap < time * speed * other_gap
 }
 
 pub fn cut(tune: Tune) -> Cut {

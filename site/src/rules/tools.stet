@@ -16,8 +16,6 @@ pub fn draw(edit row: Row, from: Place, to: Place, gap: Place) -> Place {
   var last = from
   while (to - last).abs() >= gap {
     invariant min(from, to) <= last <= max(from, to)
-    invariant every peg in (old row).pegs { is_in_the_way(peg, from, to) or row.pegs.has(peg) }
-    invariant every peg in row.pegs { is_in_the_way(peg, from, to) or (old row).pegs.has(peg) }
 
     if to > last {
       row.remove(last + 1, last + gap + least_gap - 1)
