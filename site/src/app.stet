@@ -14,7 +14,8 @@ import ./views/tune_panel { TunePanel }
 
 with Speaker = WebAudio {}
 
-// No handler can sound a click that the leg didn't make, or find a new way to move it in silence.
+// A click with no peg, or a peg that's passed in silence, would break the page's first rule. So no
+// other code may play clicks or lift the leg.
 claim never uses Speaker.play except [player.advance]
 claim never uses Bow.lift except [player.rewind, player.play_or_stop]
 
