@@ -49,14 +49,14 @@ function connect(child) {
   };
 }
 
-export async function startChromium() {
+export async function startChromium(moreFlags = []) {
   const program = findChromium();
   const server = createServer(serve).listen(0, "127.0.0.1").unref();
   await once(server, "listening");
   const profile = await mkdtemp(join(tmpdir(), "fiddle-"));
   const flags = ["--headless", "--remote-debugging-pipe", "--disable-background-networking"];
   if (STET_NO_BROWSER_SANDBOX) flags.push("--no-sandbox");
-  const child = spawn(program, [...flags, `--user-data-dir=${profile}`], {
+  const child = spawn(program, [...flags, ...moreFlags, `--user-data-dir=${profile}`], {
     stdio: ["ignore", "ignore", "ignore", "pipe", "pipe"],
     timeout: timeLimit,
   });

@@ -4,7 +4,7 @@
 import assert from "node:assert/strict";
 import { after, before, test } from "node:test";
 import { startChromium } from "./chromium.mjs";
-import { findClicks, openStudio, record, wait } from "./studio.mjs";
+import { findClicks, holdCard, openStudio, record, wait } from "./studio.mjs";
 
 let chromium, oneClick;
 
@@ -21,6 +21,9 @@ after(() => chromium?.close());
 const comb = (gap) => Array.from({ length: 10_000_000 / gap }, (_, i) => (i + 1) * gap);
 const peak = (samples) => samples.reduce((most, sample) => Math.max(most, Math.abs(sample)), 0);
 const heard = async (tab) => findClicks(await record(tab), oneClick);
+
+const [C, D, E, F, G, A] = [131, 147, 165, 175, 196, 220];
+const twinkle = [C, C, G, G, A, A, G, F, F, E, E, D, D, C];
 
 // The rate of each unbroken run of clicks.
 function notes(times) {
@@ -62,9 +65,8 @@ test("Play sounds each peg and each pitch of the tune, though the frames are une
   await tab.click(".play-forward");
   await wait(tab, 4200, [17, 16, 33, 8, 50]);
   const times = await heard(tab);
-  const [C, D, E, F, G, A] = [131, 147, 165, 175, 196, 220];
   assert.equal(times.length, 552);
-  assert.deepEqual(notes(times), [C, C, G, G, A, A, G, F, F, E, E, D, D, C]);
+  assert.deepEqual(notes(times), twinkle);
 });
 
 test("a flick along the fullest row sounds all 2,000 pegs, and doesn't distort", async () => {
@@ -86,6 +88,40 @@ test("a stall makes one pause in the sound, and loses no click", async () => {
   const pauses = times.slice(1).map((time, i) => time - times[i]);
   assert.equal(times.length, 100);
   assert.equal(pauses.filter((pause) => Math.abs(pause - 8) > 0.01).length, 1);
+});
+
+test("a sound card that starts late still plays each click and each note in turn", async () => {
+  const tab = await openStudio(chromium);
+  await holdCard(tab, true);
+  await tab.click(".play-forward");
+  await wait(tab, 2000);
+  await holdCard(tab, false);
+  await wait(tab, 2200);
+  const times = await heard(tab);
+  assert.deepEqual(notes(times), twinkle);
+  assert.equal(times.length, 552);
+});
+
+test("piano keys that are pressed before the sound card starts don't distort", async () => {
+  const tab = await openStudio(chromium);
+  await tab.click("[role=tab]:last-of-type");
+  await holdCard(tab, true);
+  for (let presses = 0; presses < 6; presses++) {
+    await wait(tab, 300);
+    await tab.click(".key");
+  }
+  const loudest = peak(await record(tab));
+  assert.ok(0.1 < loudest && loudest < 1, `The peak is ${loudest}.`);
+});
+
+test("a laptop with a touch screen asks for a tap, so that a first drag is heard", async (t) => {
+  // In Blink's numbers, a finger is 2 and a mouse is 4.
+  const laptop = await startChromium([
+    "--blink-settings=primaryPointerType=4,availablePointerTypes=6",
+  ]);
+  t.after(() => laptop.close());
+  const tab = await openStudio(laptop);
+  assert.ok((await tab.box(".wake")).width > 0);
 });
 
 test("a hand that turns within one frame sounds each peg that it crossed", async () => {

@@ -9,7 +9,7 @@ function setUp({ pegs, sampleRate }) {
   if (pegs) localStorage.setItem("fiddle-row", JSON.stringify({ pegs }));
 
   const callbacks = new Map();
-  let now = 0, lastId = 0, card;
+  let now = 0, cardTime = 0, isCardHeld = false, lastId = 0, card;
   window.requestAnimationFrame = (callback) => {
     callbacks.set(++lastId, callback);
     return lastId;
@@ -24,14 +24,14 @@ function setUp({ pegs, sampleRate }) {
       card = this;
     }
     get state() { return this.#state; }
-    get currentTime() { return now / 1000; }
+    get currentTime() { return cardTime / 1000; }
     async resume() { this.#state = "running"; }
   };
 
   // A real card can't start a sound in the past.
   const { start } = AudioBufferSourceNode.prototype;
   AudioBufferSourceNode.prototype.start = function (when = 0, ...rest) {
-    start.call(this, Math.max(when, now / 1000), ...rest);
+    start.call(this, Math.max(when, cardTime / 1000), ...rest);
   };
 
   const settle = () => scheduler.postTask(() => {}, { priority: "background" });
@@ -40,12 +40,15 @@ function setUp({ pegs, sampleRate }) {
       for (const length of lengths) {
         await settle();
         now += length;
+        if (!isCardHeld) cardTime += length;
         const due = [...callbacks.values()];
         callbacks.clear();
         for (const callback of due) callback(now);
       }
       await settle();
     },
+
+    holdCard(isHeld) { isCardHeld = isHeld; },
 
     async record() {
       if (card?.state !== "running") throw new Error("The page never woke the sound card.");
@@ -66,6 +69,9 @@ export function wait(tab, time, lengths = [17]) {
   }
   return tab.run((frames) => studio.runFrames(frames), frames);
 }
+
+// A card's clock stands still while it starts up, and for as long as the browser allows no sound.
+export const holdCard = (tab, isHeld) => tab.run((isHeld) => studio.holdCard(isHeld), isHeld);
 
 // Gives the samples of all that the tab has played. It can be called only once.
 export const record = (tab) => tab.run(() => studio.record());
