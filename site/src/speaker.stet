@@ -1,6 +1,7 @@
 // The way out to the sound card. It's a port so that a test can listen to what the page plays.
 import browser
-import ./rules/voice { Passage, clock_offset, render }
+import ./rules/timetable { Booking, book }
+import ./rules/voice { Passage, render }
 
 pub port Speaker {
   // A browser allows sound only after a press, so call this from one. It's false if there's no
@@ -21,7 +22,7 @@ pub WebAudio is Speaker {
 }
 
 var audio: AudioContext? = none
-var last_offset: F64? = none
+var last_booking: Booking? = none
 
 fn open() -> Bool {
   if @audio is none and window.supports("AudioContext") { @audio = AudioContext() }
@@ -39,10 +40,10 @@ fn schedule(passage: Passage) {
   source = AudioBufferSourceNode(context, buffer: buffer)
   source.connect(context.destination)
 
-  start = F64(passage.start) / 1_000_000.0
-  offset = clock_offset(@last_offset, start, context.current_time)
-  source.start(start + offset)
-  @last_offset = offset
+  now = (context.current_time * 1_000_000.0).round().to_int_clamped()
+  booking = book(passage, @last_booking, now)
+  source.start(F64(booking.starts_at()) / 1_000_000.0)
+  @last_booking = booking
 }
 
 fn sound_tone(hertz: F64) {

@@ -86,13 +86,3 @@ fn ring(edit samples: [F32], taps: [F64], mode: Mode, sample_rate: F64) {
     last = next
   }
 }
-
-// Frames come unevenly, so sound is scheduled this many seconds ahead.
-const lead = 0.045
-
-// Returns what to add to a passage's start to get its time on the sound card's clock, in seconds.
-// Keeping the last offset joins the passages without a seam, so it changes only when it has to.
-pub fn clock_offset(last_offset: F64?, start: F64, now: F64) -> F64 {
-  if last_offset is some(offset) and now + 0.005 <= start + offset <= now + 0.25 { return offset }
-  now + lead - start
-}

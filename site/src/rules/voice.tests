@@ -94,10 +94,3 @@ test "no rate is loud enough to distort, and the sound dies away" {
   expect samples.all(sample => sample.abs() < 1.0)
   expect samples[samples.size - 1].abs() < 0.001
 }
-
-test "passages are joined unless they'd be late, or far too early" {
-  expect clock_offset(none, 2.0, 10.0).is_near(8.045, 0.0001)
-  expect clock_offset(8.0, 2.02, 10.0) == 8.0
-  expect clock_offset(8.0, 1.9, 10.0).is_near(8.145, 0.0001)
-  expect clock_offset(8.0, 3.0, 10.0).is_near(7.045, 0.0001)
-}
