@@ -23,6 +23,7 @@ pub WebAudio is Speaker {
 
 var audio: AudioContext? = none
 var last_booking: Booking? = none
+var last_hum_time: F64? = none
 
 fn open() -> Bool {
   if @audio is none and window.supports("AudioContext") { @audio = AudioContext() }
@@ -49,6 +50,11 @@ fn schedule(passage: Passage) {
 fn sound_tone(hertz: F64) {
   context = @audio else return
   now = context.current_time
+
+  // While the card's clock stands still, every hum would be set for the same moment.
+  if @last_hum_time == now { return }
+  @last_hum_time = now
+
   tone = OscillatorNode(context, frequency: hertz, type: :triangle)
   volume = GainNode(context)
   volume.gain.set_value_at_time(0.0, now)

@@ -7,6 +7,8 @@ const lead = 45_000
 const least_lead = 5_000
 const most_lead = 250_000
 
+const long_silence = 250_000
+
 // A passage's times on the leg's clock, and what to add to them to get the card's.
 pub data Booking { start: Int, end: Int, offset: Int }
 
@@ -42,9 +44,12 @@ pub fn book(passage: Passage, previous: Booking?, now: Int) -> Booking {
 
 // Keeping the last offset joins the passages without a seam, so it changes only when it has to.
 fn offset_for(start: Int, previous: Booking?, now: Int) -> Int {
-  if previous is some(last) and now + least_lead <= start + last.offset <= now + most_lead {
-    return last.offset
-  }
+  afresh = now + lead - start
+  last = previous else return afresh
+  due = start + last.offset
+  if due < now + least_lead { return afresh }
+  if due <= now + most_lead { return last.offset }
 
-  now + lead - start
+  // The card is behind, and may still have much to play. It can gain only in a long silence.
+  max(afresh, min(due, last.ends_at() + long_silence) - start)
 }

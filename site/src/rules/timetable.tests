@@ -9,5 +9,12 @@ test "passages are joined unless they'd be late, or far too early" {
   expect offset_at(2_000, none) == 8_045
   expect offset_at(2_020, last) == 8_000
   expect offset_at(1_900, last) == 8_145
-  expect offset_at(3_000, last) == 7_045
+  expect offset_at(3_000, last) == 7_067
+  expect offset_at(3_000, Booking { ..last, offset: 7_900_000 }) == 7_045
+}
+
+test "a card that's two seconds behind keeps a short pause, and shortens a long one" {
+  last = Booking { start: 3_983_000, end: 4_000_000, offset: 8_000_000 }
+  expect offset_at(4_100, last) == 8_000
+  expect offset_at(5_000, last) == 7_250
 }

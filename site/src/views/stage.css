@@ -25,7 +25,7 @@
 .wake { position: absolute; inset: 0; display: none; place-content: center; width: 100%; background: #10262b55 }
 .wake span { padding: 12px 20px; border-radius: 99px; background: var(--amber); color: var(--ink); font-weight: 700 }
 
-@media (pointer: coarse) {
+@media (any-pointer: coarse) {
   .wake { display: grid }
 }
 
