@@ -29,6 +29,25 @@ test "a gesture that's cut short by changing panels is kept, and can be undone" 
   expect pegs(tab).size == twinkle_pegs
 }
 
+test "Undo brings back a tune that was written over" {
+  tab = open_tab("/")
+  tab.click("Cut a tune")
+  tab.type("Your tune", "E D C")
+  tab.click(each("Ode to Joy", "New tune"))
+  tab.press("ctrl+z")
+  expect tab.value("Your tune") == "E D C" and pegs(tab).size == twinkle_pegs
+}
+
+test "Undo brings back a drawing that a new row cut short" {
+  tab = open_tab("/")
+  tab.click("Clear the leg")
+  tab.finger_down(workbench, 300.0, 220.0)
+  tab.press_in("Even", "enter")
+  tab.finger_up()
+  tab.click("Undo")
+  expect pegs(tab) == [200]
+}
+
 test "the row and the tune are still there after a reload" {
   tab = open_tab("/")
   tab.click("Cut a tune")
