@@ -1,4 +1,4 @@
-import test_tabs { css, open_blank_tab, open_tab }
+import test_tabs { BrowserTab, css, open_blank_tab, open_tab }
 import ./steps { notes_on_leg, pegs, twinkle_pegs, work, workbench }
 
 with test_tabs
@@ -46,6 +46,59 @@ test "Undo brings back a drawing that a new row cut short" {
   tab.finger_up()
   tab.click("Undo")
   expect pegs(tab) == [200]
+}
+
+// Every control that changes the pegs or the tune.
+table Control | panel: Str      | target: Str {
+  bench       | "Draw the pegs" | workbench
+  clear       | "Draw the pegs" | "Clear the leg"
+  pattern     | "Draw the pegs" | "Even"
+  song        | "Cut a tune"    | "Ode to Joy"
+  piano       | "Cut a tune"    | "A"
+  hold        | "Cut a tune"    | "Hold"
+  rest        | "Cut a tune"    | "Rest"
+  take_back   | "Cut a tune"    | "Take back"
+  new_tune    | "Cut a tune"    | "New tune"
+  field       | "Cut a tune"    | "Your tune"
+  cut         | "Cut a tune"    | "Cut the pegs"
+}
+
+type Session = List<Control> where it.size <= 6
+
+fn operate(tab: BrowserTab, control: Control) {
+  tab.click(control.panel)
+  match control {
+    :bench => tab.press_in(control.target, "space")
+    :field => tab.type(control.target, "E D C")
+    else => if tab.is_enabled(control.target) { tab.click(control.target) }
+  }
+}
+
+fn pegs_and_tune(tab: BrowserTab) -> (List<Int>, Text) {
+  tab.click("Cut a tune")
+  (pegs(tab), tab.value("Your tune"))
+}
+
+test "Undo goes back through all that was made, and Redo comes forward again" (session: Session) {
+  set_time_limit(120s)
+  tab = open_tab("/")
+  var made: List<(List<Int>, Text)> = [pegs_and_tune(tab)]
+  for control in session {
+    operate(tab, control)
+    latest = pegs_and_tune(tab)
+    if made.last() != latest { made.push(latest) }
+  }
+
+  for earlier in reverse made[..made.size - 1] {
+    tab.press_in("Cut a tune", "ctrl+z")
+    expect pegs_and_tune(tab) == earlier
+  }
+
+  expect tab.is_disabled("Undo")
+  for later in made[1..] {
+    tab.click("Redo")
+    expect pegs_and_tune(tab) == later
+  }
 }
 
 test "the row and the tune are still there after a reload" {
