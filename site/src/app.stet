@@ -29,7 +29,7 @@ view Page() {
 
   <main
     class="light"
-    on.keydown={if @keys.press(event, commands) is some(step) { workshop.take_step(step) }}
+    on.keydown={if @keys.press(event, commands) is some(step) { take_step(step) }}
   >
     <header>
       <h1>"The Grasshopper’s Fiddle"</h1>
@@ -55,9 +55,16 @@ table Panel | title: Str {
   tune      | "Cut a tune"
 }
 
-view Workshop() {
-  var panel = Panel.pegs
+var panel = Panel.pegs
 
+// A step that changes the tune shows it, or Undo would seem to have done nothing.
+fn take_step(step: Step) {
+  before = copy workshop.tune
+  workshop.take_step(step)
+  if workshop.tune != before { @panel = :tune }
+}
+
+view Workshop() {
   <section class="workshop" aria-label="Change the pegs">
     <header class="row">
       <tabs.Tabs
@@ -74,11 +81,11 @@ view Workshop() {
       </tabs.Tabs>
       <div class="row end">
         <span id="peg-count" class="muted">{workshop.row.pegs.size.with_noun("peg", "pegs")}</span>
-        <button class="ghost" disabled={not workshop.can_undo} on.click={workshop.take_step(:undo)}>
+        <button class="ghost" disabled={not workshop.can_undo} on.click={take_step(:undo)}>
           <Icon name={icons.undo_2}/>
           "Undo"
         </button>
-        <button class="ghost" disabled={not workshop.can_redo} on.click={workshop.take_step(:redo)}>
+        <button class="ghost" disabled={not workshop.can_redo} on.click={take_step(:redo)}>
           <Icon name={icons.redo_2}/>
           "Redo"
         </button>

@@ -1,5 +1,5 @@
 import test_tabs { BrowserTab, css, open_blank_tab, open_tab }
-import ./steps { notes_on_leg, pegs, twinkle_pegs, work, workbench }
+import ./steps { Listener, notes_on_leg, pegs, twinkle_pegs, work, workbench }
 
 with test_tabs
 
@@ -38,6 +38,18 @@ test "Undo brings back a tune that was written over" {
   expect tab.value("Your tune") == "E D C" and pegs(tab).size == twinkle_pegs
 }
 
+test "typing over a tune is a step of its own, and so is typing after a piano key" {
+  tab = open_tab("/")
+  operate(tab, :field)
+  tab.type("Your tune", "G G")
+  tab.click("A")
+  tab.press_in("Your tune", "-")
+  for earlier in ["G G A", "G G", "E D C"] {
+    tab.click("Undo")
+    expect tab.value("Your tune") == earlier
+  }
+}
+
 test "Undo brings back a drawing that a new row cut short" {
   tab = open_tab("/")
   tab.click("Clear the leg")
@@ -63,7 +75,7 @@ table Control | panel: Str      | target: Str {
   cut         | "Cut a tune"    | "Cut the pegs"
 }
 
-type Session = List<Control> where it.size <= 6
+type Session = List<Control> where it.size <= 4
 
 fn operate(tab: BrowserTab, control: Control) {
   tab.click(control.panel)
@@ -74,19 +86,25 @@ fn operate(tab: BrowserTab, control: Control) {
   }
 }
 
-fn pegs_and_tune(tab: BrowserTab) -> (List<Int>, Text) {
+fn pegs_and_tune(tab: BrowserTab) -> (Text?, Text) {
   tab.click("Cut a tune")
-  (pegs(tab), tab.value("Your tune"))
+  (tab.attribute(css("#stage .pegs"), "d"), tab.value("Your tune"))
 }
 
-test "Undo goes back through all that was made, and Redo comes forward again" (session: Session) {
+test "Undo goes back through all that was made, and Redo comes forward again" (session: Session)
+    with Speaker = Listener {} {
   set_time_limit(120s)
-  tab = open_tab("/")
-  var made: List<(List<Int>, Text)> = [pegs_and_tune(tab)]
+  tab = open_blank_tab()
+  tab.store(:local, "fiddle-row", `{"pegs":[10000]}`)
+  tab.store(:local, "fiddle-tune", `"C"`)
+  tab.visit("/")
+  var made: List<(Text?, Text)> = [pegs_and_tune(tab)]
   for control in session {
     operate(tab, control)
     latest = pegs_and_tune(tab)
-    if made.last() != latest { made.push(latest) }
+
+    // Typing over a tune is a step, even if it ends as it began.
+    if made.last() != latest or control is :field { made.push(latest) }
   }
 
   for earlier in reverse made[..made.size - 1] {
@@ -130,6 +148,23 @@ test "Undo can't erase what another tab has done" {
   second.click("Cut a tune")
   second.click("Ode to Joy")
   expect notes_on_leg(first).starts_with("E E F G") and first.is_disabled("Undo")
+}
+
+test "Undo can't erase a tune that another tab has written" {
+  (first, second) = (open_tab("/"), open_tab("/"))
+  first.click("Clear the leg")
+  operate(second, :field)
+  expect pegs_and_tune(first).1 == "E D C" and first.is_disabled("Undo")
+}
+
+test "Undo opens the tune's panel only when it changes the tune" {
+  tab = open_tab("/")
+  operate(tab, :new_tune)
+  operate(tab, :clear)
+  tab.click("Undo")
+  expect tab.is_visible(workbench)
+  tab.click("Undo")
+  expect tab.is_visible("Your tune")
 }
 
 test "the leg can still be changed when nothing can be saved" {

@@ -1,28 +1,22 @@
 // The tune that's being written, and what would come of cutting it.
-import storage
 import ../rules/cutter { Cut, cut }
 import ../rules/pitch { Pitch, gap_for, spell, steady_rate }
 import ../rules/songbook { Song }
 import ../rules/tune { Mistake, Tune, parse, without_last_step }
 import ../speaker { Speaker }
 import ./player
-import ./workshop
+import ./workshop { Work }
 
 pub type Plan = blank | unreadable(Mistake) | ready(Tune, Cut)
 
-live saved = storage.slot<Text>("fiddle-tune", Song.twinkle.notes)
-
-pub live text = @saved.value
-pub live plan = plan_for(@text)
+pub live plan = plan_for(workshop.tune)
 
 fn plan_for(written: Str) -> Plan {
   parsed = parse(written) catch mistake { return :unreadable(mistake) }
   if parsed.notes.is_empty() { :blank } else { :ready(parsed, cut(parsed)) }
 }
 
-pub fn write(written: Str) { @saved.set(written) }
-
-pub fn append(word: Str) { write("{@text.trim()} {word}".trim()) }
+pub fn append(word: Str) { workshop.write("{workshop.tune.trim()} {word}".trim()) }
 
 pub fn add_note(pitch: Pitch) {
   append(spell(pitch))
@@ -32,7 +26,7 @@ pub fn add_note(pitch: Pitch) {
   Speaker.hum(2.0 * steady_rate(gap_for(pitch)))
 }
 
-pub fn take_back() { write(without_last_step(@text)) }
+pub fn take_back() { workshop.write(without_last_step(workshop.tune)) }
 
 pub fn cut_pegs() {
   :ready(_, made) = @plan else return
@@ -41,6 +35,7 @@ pub fn cut_pegs() {
 }
 
 pub fn choose(song: Song) {
-  write(song.notes)
-  cut_pegs()
+  :ready(_, made) = plan_for(song.notes) else panic("every song in the book can be read")
+  workshop.change_to(Work { row: made.row, tune: song.notes })
+  player.rewind()
 }

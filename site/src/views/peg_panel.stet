@@ -54,6 +54,7 @@ pub view PegPanel() {
 
 view FreshRows() {
   fn start_from(fresh: Row) {
+    hand.finish()
     workshop.replace_row(fresh)
     player.rewind()
   }

@@ -2,6 +2,7 @@
 import icons { Icon }
 import ../rules/pitch { Pitch, is_sharp, spell }
 import ../state/composer
+import ../state/workshop
 import ./leg { hue }
 
 pub view Piano() {
@@ -15,7 +16,7 @@ pub view Piano() {
       <button on.click={composer.append("-")}>"Hold"</button>
       <button on.click={composer.append(".")}>"Rest"</button>
       <button on.click={composer.take_back()}><Icon name={icons.delete}/>"Take back"</button>
-      <button on.click={composer.write("")}>"New tune"</button>
+      <button on.click={workshop.write("")}>"New tune"</button>
     </div>
   </div>
 }

@@ -25,8 +25,8 @@ pub view TunePanel() {
         maxlength="300"
         autocomplete="off"
         spellcheck="false"
-        value={composer.text}
-        on.input={composer.write(value)}
+        value={workshop.tune}
+        on.input={workshop.type_in(value)}
       />
       <button class="primary" disabled={composer.plan is not :ready(_, _)}>
         <Icon name={icons.scissors}/>
