@@ -56,26 +56,46 @@ export async function startChromium(moreFlags = []) {
   const profile = await mkdtemp(join(tmpdir(), "fiddle-"));
   const flags = ["--headless", "--remote-debugging-pipe", "--disable-background-networking"];
   if (STET_NO_BROWSER_SANDBOX) flags.push("--no-sandbox");
-  const child = spawn(program, [...flags, ...moreFlags, `--user-data-dir=${profile}`], {
-    stdio: ["ignore", "ignore", "ignore", "pipe", "pipe"],
-    timeout: timeLimit,
-  });
-  const exited = once(child, "exit");
-  const send = connect(child);
+  let child, exited, send;
 
+  function launch() {
+    child = spawn(program, [...flags, ...moreFlags, `--user-data-dir=${profile}`], {
+      stdio: ["ignore", "ignore", "ignore", "pipe", "pipe"],
+      timeout: timeLimit,
+      detached: true,
+    });
+    exited = once(child, "exit");
+    send = connect(child);
+  }
+
+  async function openIn(browserContextId, setUp = () => {}, settings) {
+    const blank = { url: "about:blank", browserContextId, width: 1280, height: 1000 };
+    const { targetId } = await send("Target.createTarget", { ...blank, newWindow: true });
+    const { sessionId } = await send("Target.attachToTarget", { targetId, flatten: true });
+    const tab = new Tab((method, params) => send(method, params, sessionId));
+    await tab.send("Page.enable");
+    await tab.send("Page.addScriptToEvaluateOnNewDocument", { source: call(setUp, [settings]) });
+    await tab.send("Page.navigate", { url: `http://127.0.0.1:${server.address().port}/` });
+    while (!(await tab.run(() => document.querySelector("main") !== null))) await sleep(20);
+    return tab;
+  }
+
+  launch();
   return {
     // Opens the page with empty storage. `setUp` runs there first, and is given `settings`.
     async open(setUp, settings) {
       const { browserContextId } = await send("Target.createBrowserContext");
-      const blank = { url: "about:blank", browserContextId, width: 1280, height: 1000 };
-      const { targetId } = await send("Target.createTarget", blank);
-      const { sessionId } = await send("Target.attachToTarget", { targetId, flatten: true });
-      const tab = new Tab((method, params) => send(method, params, sessionId));
-      await tab.send("Page.enable");
-      await tab.send("Page.addScriptToEvaluateOnNewDocument", { source: call(setUp, [settings]) });
-      await tab.send("Page.navigate", { url: `http://127.0.0.1:${server.address().port}/` });
-      while (!(await tab.run(() => document.querySelector("main") !== null))) await sleep(20);
-      return tab;
+      return openIn(browserContextId, setUp, settings);
+    },
+
+    // Opens the page with the storage that's kept on the disk.
+    openOnDisk: (setUp) => openIn(undefined, setUp),
+
+    // Kills all of this Chromium's processes, and starts it again.
+    async crash() {
+      process.kill(-child.pid, "SIGKILL");
+      await exited;
+      launch();
     },
 
     async close() {
@@ -106,6 +126,14 @@ class Tab {
       const element = document.querySelector(selector);
       element.scrollIntoView({ block: "nearest", behavior: "instant" });
       return element.getBoundingClientRect().toJSON();
+    }, selector);
+  }
+
+  // An element's text, once the page has been drawn again.
+  text(selector) {
+    return this.run(async (selector) => {
+      for (const _ of [1, 2]) await new Promise(requestAnimationFrame);
+      return document.querySelector(selector).textContent;
     }, selector);
   }
 
