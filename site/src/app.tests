@@ -129,16 +129,26 @@ test "the row and the tune are still there after a reload" {
   expect notes_on_leg(tab) == "E D C" and tab.value("Your tune") == "E D C"
 }
 
-test "a saved row that breaks the rules is set aside" {
+test "what an older version saved is kept until it's changed" {
   tab = open_blank_tab()
+  tab.store(:local, "fiddle-row", `{"pegs":[10000]}`)
+  tab.store(:local, "fiddle-tune", `"G G"`)
+  tab.visit("/")
+  operate(tab, :bench)
+  tab.reload()
+  expect pegs(tab) == [1, 500] and pegs_and_tune(tab).1 == "G G"
+}
+
+test "a saved row that breaks the rules is set aside" {
+  tab = open_tab("/")
   (saved, count) = each(
     (`{"pegs":[10000,90000]}`, 2),
     (`{"pegs":[90000,10000]}`, twinkle_pegs),
     (`{"pegs":[-5]}`, twinkle_pegs),
     ("chirp", twinkle_pegs),
   )
-  tab.store(:local, "fiddle-row", saved)
-  tab.visit("/")
+  tab.store(each(:unsent, :local), "fiddle-row", saved)
+  tab.reload()
   expect pegs(tab).size == count
 }
 

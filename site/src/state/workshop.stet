@@ -14,8 +14,14 @@ const first_row = cut(parse(first_tune)).row
 
 var history = undo.History<Work>.new(max_steps: 1000)
 
-live saved_row = storage.slot("fiddle-row", first_row, on.outside_change: @history.clear())
-live saved_tune = storage.slot<Text>("fiddle-tune", first_tune, on.outside_change: @history.clear())
+// Older versions of the page saved here. Their work stands in until it's changed.
+live older_row = storage.slot("fiddle-row", first_row, on.outside_change: @history.clear())
+live older_tune = storage.slot<Text>("fiddle-tune", first_tune, on.outside_change: @history.clear())
+
+// Only this area outlasts a browser that's killed.
+live saved_row = storage.slot("fiddle-row", @older_row.value, area: :unsent, on.outside_change: @history.clear())
+live saved_tune = storage.slot("fiddle-tune", @older_tune.value, area: :unsent, on.outside_change: @history.clear())
+
 live saved = Work { row: @saved_row.value, tune: @saved_tune.value }
 
 // The row as a gesture has left it so far. The whole gesture is saved as one step when it ends.

@@ -44,7 +44,7 @@ test "whatever a tune ends with, the page names the first note past beat 16, if 
   opening = Entry { rests: 2, letter: :c, accidental: :natural, is_high: false, holds: 2 }
   (text, notes) = score(List.filled(2, opening) + ending)
   tab = open_panel()
-  tab.store(:local, "fiddle-tune", "\"{text}\"")
+  tab.store(:unsent, "fiddle-tune", "\"{text}\"")
   expect tab.texts(css(".ran-off")) == notes.filter(note => note.end > 16).map(note => note.name)
   if notes.find_where(note => note.end > 16) is some(index) {
     expect text_of(tab, "#verdict strong")
