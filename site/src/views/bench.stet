@@ -6,7 +6,7 @@ import ../state/hand { Aim }
 import ../state/player
 import ../state/workshop
 import ./leg { Leg, hue, nanometers_a_unit, units }
-import ./pointer { is_plain_press }
+import ./pointer { is_plain_press, is_still_pressed }
 
 const lane_height = 11.0
 const leg_top = 228.0
@@ -80,9 +80,12 @@ pub view Bench(frame: Frame) {
     aria-label="The pegs. Aim with the arrow keys, and hold the space bar to use the tool"
     on.keydown={press_key(event)}
     on.keyup={if event.key == " " { hand.release(keyboard) }}
-    on.blur={hand.release(keyboard)}
+    on.blur={hand.finish()}
     on.pointerdown={if is_plain_press(event) { hand.press(event.id, frame.aim(event)) }}
-    on.pointermove={move_to(event.id, frame.aim(event))}
+    on.pointermove={
+      if not is_still_pressed(event) { hand.release(event.id) }
+      move_to(event.id, frame.aim(event))
+    }
     on.pointerup={hand.release(event.id)}
     on.pointercancel={hand.release(event.id)}
     on.pointerleave={@hover = none}

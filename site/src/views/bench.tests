@@ -95,3 +95,13 @@ test "a press that opens a menu uses no tool" {
   work(tab, [(300.0, 220.0)])
   expect pegs(tab).is_empty()
 }
+
+test "a press ends when the focus leaves the bench" {
+  tab = leg_with_pegs([480.0, 520.0])
+  tab.click("Crowd")
+  tab.point_at(workbench, 600.0, 220.0)
+  tab.pointer_down()
+  tab.focus("Play")
+  wait(1s)
+  expect pegs(tab) == [480, 520] and tab.is_enabled("Undo")
+}

@@ -7,7 +7,7 @@ import ../state/workshop
 import ./grasshopper { Grasshopper }
 import ./leg { Leg, nanometers_a_unit, units }
 import ./lens { Lens }
-import ./pointer { is_plain_press }
+import ./pointer { is_plain_press, is_still_pressed }
 import ./scenery { Meadow, Wing }
 import ./song { Song }
 
@@ -17,6 +17,14 @@ var held_key: Direction? = none
 
 fn take_hold(event: PointerEvent) {
   if is_plain_press(event) { player.take_hold(event.id, event.client_x) }
+}
+
+fn drag(event: PointerEvent) {
+  if is_still_pressed(event) {
+    follow(event)
+  } else if player.grip?.pointer == event.id {
+    player.let_go(event.id)
+  }
 }
 
 fn follow(event: PointerEvent) {
@@ -77,7 +85,7 @@ pub view Stage() {
       role="img"
       aria-label="A grasshopper's hind leg, magnified, with its pegs against the wing"
       on.pointerdown={take_hold(event)}
-      on.pointermove={follow(event)}
+      on.pointermove={drag(event)}
       on.pointerup={
         follow(event)
         player.let_go(event.id)
