@@ -105,3 +105,24 @@ test "a press ends when the focus leaves the bench" {
   wait(1s)
   expect pegs(tab) == [480, 520] and tab.is_enabled("Undo")
 }
+
+test "a bumped mouse doesn't drag the keyboard's tool" {
+  tab = open_tab("/")
+  for button in ["Even", "Rub out"] { tab.click(button) }
+  tab.focus(workbench)
+  tab.key_down("space")
+  tab.point_at(workbench, 110.0, 20.0)
+  tab.key_repeat("space")
+  expect pegs(tab).size == 99
+}
+
+test "in a close-up, a drag off the bench's edge leaves the pegs that are out of sight" {
+  tab = open_tab("/")
+  tab.resize(1920, 1200)
+  for button in ["Even", "Rub out", "×4"] { tab.click(button) }
+  tab.type("Look along the leg", "50")
+
+  // The bench shows from 350 to 650.
+  work(tab, [(600.0, 220.0), (1500.0, 220.0), (-300.0, 220.0)])
+  expect pegs(tab) == List.filled_by(100, i => 59 + 9 * i).filter(peg => peg < 350 or peg > 650)
+}
