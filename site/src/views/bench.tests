@@ -4,6 +4,8 @@ import ../steps { Listener, notes_on_leg, pegs, played, points, scrape, text_of,
 
 with test_tabs, Speaker = Listener {}
 
+const even_row = List.filled_by(100, i => 59 + 9 * i)
+
 // On the bench, the row starts 100 units from the left.
 fn leg_with_pegs(places: [F64]) -> BrowserTab {
   tab = open_tab("/")
@@ -62,7 +64,7 @@ test "a bare leg says why it's silent, and a ready-made row fills it" {
   tab = leg_with_pegs([])
   expect text_of(tab, "#sound strong") == "No pegs, no song"
   tab.click("Even")
-  expect pegs(tab) == List.filled_by(100, i => 59 + 9 * i)
+  expect pegs(tab) == even_row
   tab.click("Chirps")
   expect text_of(tab, "#peg-count") == "700 pegs"
   tab.click("Slide")
@@ -124,5 +126,41 @@ test "in a close-up, a drag off the bench's edge leaves the pegs that are out of
 
   // The bench shows from 350 to 650.
   work(tab, [(600.0, 220.0), (1500.0, 220.0), (-300.0, 220.0)])
-  expect pegs(tab) == List.filled_by(100, i => 59 + 9 * i).filter(peg => peg < 350 or peg > 650)
+  expect pegs(tab) == even_row.filter(peg => peg < 350 or peg > 650)
+}
+
+type Upset = nothing | mouse_comes | mouse_goes | view_widens | view_slides
+
+test "a tool changes just the pegs that it's led over, whatever happens on the way" {
+  (is_by_key, upset) = (each(true, false), each(Upset.all))
+  tab = open_tab("/")
+  for button in ["Even", "Rub out", "×4"] { tab.click(button) }
+
+  // The tool is led from 125 to 135, and then to 145.
+  if is_by_key {
+    tab.focus(workbench)
+    tab.key_down("space")
+    for _ in 0..4 { tab.press("right") }
+  } else {
+    tab.finger_down(workbench, 600.0, 220.0)
+    tab.finger_move(workbench, 640.0, 220.0)
+  }
+
+  match upset {
+    :nothing => {}
+    :mouse_comes => tab.point_at(workbench, 1000.0, 20.0)
+    :mouse_goes => for target in [workbench, "Even"] { tab.hover(target) }
+    :view_widens => tab.press_in("×1", "enter")
+    :view_slides => tab.type("Look along the leg", "100")
+  }
+
+  if is_by_key {
+    for _ in 0..4 { tab.press_in(workbench, "right") }
+  } else {
+    tab.finger_move(workbench, 680.0, 220.0)
+  }
+
+  // A change of view ends the gesture.
+  last = if upset is :view_widens | :view_slides { 131 } else { 140 }
+  expect pegs(tab) == even_row.filter(peg => peg < 122 or peg > last)
 }
