@@ -18,6 +18,7 @@ data Gesture { pointer: Int, aim: Aim, last_peg: Place, is_drag: Bool = false }
 
 pub var tool = Tool.draw
 var gesture: Gesture? = none
+pub live pressing_pointer = @gesture?.pointer
 
 // The row that the last gesture failed to change. The excuse for that lasts until the row changes.
 var unchanged: Row? = none

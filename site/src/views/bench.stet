@@ -23,9 +23,10 @@ fn Frame.reach(self) -> Int { 800_000 / @zoom }
 
 fn y_of(lane: F64) -> F64 { 162.0 - lane * lane_height }
 
+// A drag can leave the bench, but its aim stays on the pegs that are shown.
 fn Frame.aim(self, event: PointerEvent) -> Aim {
   (x, y) = (event.x * @width / event.width, event.y * @width / event.width)
-  place = F64(@from) + (x - @left) / @scale() * nanometers_a_unit
+  place = F64(@from) + (x.clamp(0.0, @width) - @left) / @scale() * nanometers_a_unit
   Aim {
     place: place.round().to_int_clamped(0, leg_length),
     lane: (y_of(0.0) - y) / lane_height,
@@ -60,7 +61,16 @@ fn Frame.steer(self, before: Aim?, key: Str) -> Aim? {
 pub view Bench(frame: Frame) {
   var hover: Aim? = none
 
+  // In a new frame, a finger is over some other place, and the tool would sweep all the way to it.
+  task end_gesture {
+    restart on frame
+
+    hand.finish()
+  }
+
+  // The pointer that's using the tool has the aim to itself.
   fn move_to(pointer: Int, aim: Aim) {
+    if hand.pressing_pointer is some(other) and other != pointer { return }
     @hover = aim
     hand.move(pointer, aim)
   }
@@ -88,7 +98,7 @@ pub view Bench(frame: Frame) {
     }
     on.pointerup={hand.release(event.id)}
     on.pointercancel={hand.release(event.id)}
-    on.pointerleave={@hover = none}
+    on.pointerleave={if hand.pressing_pointer is none { @hover = none }}
   >
     <Lanes frame={frame}/>
     <g transform="translate({frame.x_of(0)} {leg_top})">
