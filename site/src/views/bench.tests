@@ -1,4 +1,4 @@
-import test_tabs { BrowserTab, open_tab, wait }
+import test_tabs { BrowserTab, css, open_tab, wait }
 import ../speaker { Speaker }
 import ../steps { Listener, notes_on_leg, pegs, played, points, scrape, text_of, work, workbench }
 
@@ -163,4 +163,10 @@ test "a tool changes just the pegs that it's led over, whatever happens on the w
   // A change of view ends the gesture.
   last = if upset is :view_widens | :view_slides { 131 } else { 140 }
   expect pegs(tab) == even_row.filter(peg => peg < 122 or peg > last)
+}
+
+test "the keyboard's aim still shows its height below the lowest note" {
+  tab = open_tab("/")
+  tab.press_in(workbench, "down")
+  expect tab.count(css("#bench > circle")) == 1
 }
