@@ -170,3 +170,17 @@ test "the keyboard's aim still shows its height below the lowest note" {
   tab.press_in(workbench, "down")
   expect tab.count(css("#bench > circle")) == 1
 }
+
+test "in every lane, the keyboard's aim is shown at the height where it will draw" {
+  tab = leg_with_pegs([])
+  lane = each(-3..=13)
+  tab.press_in(workbench, "right")
+  for _ in 0..lane.abs() {
+    tab.press(if lane < 0 { "down" } else { "up" })
+  }
+
+  shown = tab.attribute(css("#bench > circle"), "cy")?.to_float()
+  tab.key_down("space")
+  for _ in 0..2 { tab.press("right") }
+  expect shown == points(tab, ".crowding")[0].1
+}
