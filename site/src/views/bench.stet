@@ -153,5 +153,7 @@ view Cursor(frame: Frame, aim: Aim) {
     y = max(y_of(aim.lane), 16.0)
     <circle cx={x + 26.0} cy={y} r="13" fill="hsl({hue(pitch)} 90% 76%)"/>
     <text class="aimed-note" x={x + 26.0} y={y + 4.0}>{spell(pitch)}</text>
+  } else if hand.tool is :draw {
+    <circle cx={x} cy={y_of(max(aim.lane, lowest_lane))} r="5" fill="#b5ccc0"/>
   }
 }
