@@ -136,3 +136,13 @@ test "a button that's pressed right after a flick loses none of the flick's clic
   wait(6s)
   expect played().size == 2 * twinkle_pegs
 }
+
+test "a button that says Stop while an arrow key is down doesn't start the song" {
+  tab = open_tab("/")
+  tab.focus(css(".stage"))
+  tab.key_down("left")
+  if tab.is_visible("Stop") { tab.click("Stop") }
+  tab.key_up("left")
+  wait(200ms)
+  expect played().is_empty()
+}
