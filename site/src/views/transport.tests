@@ -1,4 +1,4 @@
-import test_tabs { css, open_tab, wait }
+import test_tabs { css, open_blank_tab, open_tab, wait }
 import ../speaker { Speaker }
 import ../steps { Listener, played, points, scrape, slid, stage, text_of, twinkle_pegs }
 
@@ -145,4 +145,29 @@ test "a button that says Stop while an arrow key is down doesn't start the song"
   tab.key_up("left")
   wait(200ms)
   expect played().is_empty()
+}
+
+type Press = key_down(Direction) | key_up(Direction) | button(Direction)
+type Presses = List<Press> where it.size <= 4
+
+test "whatever was pressed before, a button does what it says" (before: Presses, last: Direction) {
+  set_time_limit(120s)
+  tab = open_blank_tab()
+  tab.store(:local, "fiddle-row", `{"pegs":[5000000]}`)
+  tab.visit("/")
+  for press in before {
+    if press is :key_down(_) { tab.focus(css(".stage")) }
+    match press {
+      :key_down(direction) => tab.key_down(if direction is :forward { "left" } else { "right" })
+      :key_up(direction) => tab.key_up(if direction is :forward { "left" } else { "right" })
+      :button(direction) => tab.click(css(".play-{direction.name}"))
+    }
+  }
+
+  label = text_of(tab, ".play-{last.name}")
+  tab.click(label)
+  from = slid(tab)
+  wait(100ms)
+  did = if slid(tab) > from { "Play" } else if slid(tab) < from { "Backward" } else { "Stop" }
+  expect did == label
 }
