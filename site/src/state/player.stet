@@ -19,7 +19,7 @@ pub data Grip { pointer: Int, client_x: F64, place: Place }
 
 // Only one thing moves the leg at a time. A grip that outlasted some other move would be out of
 // date, and would drag the leg back over pegs that the hand never crossed.
-type Stroke = resting | by_hand(Grip) | steady(Direction)
+type Stroke = resting | by_hand(Grip) | by_key(Direction) | by_button(Direction)
 
 var stroke = Stroke.resting
 var bow = Bow(start_of(workshop.row))
@@ -29,7 +29,13 @@ pub var audio = Audio.asleep
 pub live grip: Grip? = if @stroke is :by_hand(held) { held } else { none }
 
 // The steady stroke that the grasshopper is making by itself, if any.
-pub live glide: Direction? = if @stroke is :steady(direction) { direction } else { none }
+live glide: Direction? = match @stroke {
+  :by_key(direction) | :by_button(direction) => direction
+  :resting | :by_hand(_) => none
+}
+
+// The stroke that a button began, and so can stop.
+pub live playing: Direction? = if @stroke is :by_button(direction) { direction } else { none }
 
 // How many semitones faster than concert pitch that stroke is.
 pub var pace = 0
@@ -69,14 +75,13 @@ pub fn let_go(pointer: Int) {
 
 pub fn set_pace(semitones: Int) { @pace = semitones }
 
-pub fn start(direction: Direction) {
+pub fn hold_key(direction: Direction) {
   wake()
-  @stroke = :steady(direction)
+  @stroke = :by_key(direction)
 }
 
-// Ends a steady stroke, and leaves a hand's alone.
-pub fn stop() {
-  if @glide is not none { @stroke = :resting }
+pub fn release_key(direction: Direction) {
+  if @stroke == :by_key(direction) { @stroke = :resting }
 }
 
 pub fn rewind() {
@@ -88,12 +93,17 @@ pub fn rewind() {
 pub action play_or_stop(direction: Direction) {
   restart if running
 
-  if @glide == direction { return stop() }
-  start(direction)
+  if @playing == direction {
+    @stroke = :resting
+    return
+  }
+
+  wake()
+  @stroke = :by_button(direction)
 
   // Lifting the leg any sooner would lose the clicks that it still owes the hand.
   await until @bow.route.is_done()
-  if @glide == direction and workshop.row.crossed(@position, direction.end).is_empty() {
+  if @playing == direction and workshop.row.crossed(@position, direction.end).is_empty() {
     @bow.lift(if direction is :forward { start_of(workshop.row) } else { end_of(workshop.row) })
   }
 }
@@ -124,7 +134,7 @@ fn advance(milliseconds: Size) {
 fn move_leg(milliseconds: Size) -> List<Click> {
   if @glide is some(direction) and @bow.route.is_done() {
     clicks = @bow.glide(workshop.row, direction.end, @glide_speed, milliseconds)
-    if @bow.route.position == direction.end { stop() }
+    if @bow.route.position == direction.end { @stroke = :resting }
     return clicks
   }
 

@@ -13,8 +13,6 @@ import ./song { Song }
 
 const stage_width = 1200.0
 
-var held_key: Direction? = none
-
 fn take_hold(event: PointerEvent) {
   if is_plain_press(event) { player.take_hold(event.id, event.client_x) }
 }
@@ -57,12 +55,7 @@ fn press_key(event: KeyEvent) {
 
   // A key that's still down mustn't start a stroke again once something else has ended it.
   if event.repeat { return }
-  player.start(direction)
-  @held_key = direction
-}
-
-fn release_key() {
-  if @held_key.take() is not none { player.stop() }
+  player.hold_key(direction)
 }
 
 pub view Stage() {
@@ -75,8 +68,8 @@ pub view Stage() {
     role="application"
     aria-label="Drag, or hold the left or right arrow key, to scrape the leg"
     on.keydown={press_key(event)}
-    on.keyup={if direction_of(event.key) == @held_key { release_key() }}
-    on.blur={release_key()}
+    on.keyup={if direction_of(event.key) is some(direction) { player.release_key(direction) }}
+    on.blur={for direction in Direction.all { player.release_key(direction) }}
   >
     <svg
       id="stage"

@@ -24,7 +24,7 @@ pub view Transport() {
 
 view PlayButton(direction: Direction, label: Str) {
   <button class="play-{direction.name}" on.click={player.play_or_stop(direction)}>
-    if player.glide == direction {
+    if player.playing == direction {
       <Icon name={icons.square}/>
       "Stop"
     } else {

@@ -147,7 +147,7 @@ test "a button that says Stop while an arrow key is down doesn't start the song"
   expect played().is_empty()
 }
 
-type Press = key_down(Direction) | key_up(Direction) | button(Direction)
+type Press = arrow(Direction) | button(Direction)
 type Presses = List<Press> where it.size <= 4
 
 test "whatever was pressed before, a button does what it says" (before: Presses, last: Direction) {
@@ -155,11 +155,20 @@ test "whatever was pressed before, a button does what it says" (before: Presses,
   tab = open_blank_tab()
   tab.store(:local, "fiddle-row", `{"pegs":[5000000]}`)
   tab.visit("/")
+  var held = Set<Text>()
   for press in before {
-    if press is :key_down(_) { tab.focus(css(".stage")) }
     match press {
-      :key_down(direction) => tab.key_down(if direction is :forward { "left" } else { "right" })
-      :key_up(direction) => tab.key_up(if direction is :forward { "left" } else { "right" })
+      :arrow(direction) => {
+        name = if direction is :forward { "left" } else { "right" }
+        if held.has(name) {
+          _ = held.swap_remove(name)
+          tab.key_up(name)
+        } else {
+          _ = held.add(name)
+          tab.focus(css(".stage"))
+          tab.key_down(name)
+        }
+      }
       :button(direction) => tab.click(css(".play-{direction.name}"))
     }
   }
