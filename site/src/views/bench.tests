@@ -184,3 +184,9 @@ test "in every lane, the keyboard's aim is shown at the height where it will dra
   for _ in 0..2 { tab.press("right") }
   expect shown == points(tab, ".crowding")[0].1
 }
+
+test "an excuse goes once the row changes, and Undo doesn't bring it back" {
+  tab = leg_with_pegs([200.0, 200.0])
+  for button in ["Even", "Undo"] { tab.click(button) }
+  expect text_of(tab, "#hint").starts_with("Tap to add one peg")
+}
