@@ -1,4 +1,4 @@
-import test_tabs { BrowserTab, css, open_tab, wait }
+import test_tabs { BrowserTab, css, open_blank_tab, open_tab, wait }
 import ../speaker { Speaker }
 import ../steps { Listener, notes_on_leg, pegs, played, points, scrape, text_of, work, workbench }
 
@@ -189,4 +189,27 @@ test "an excuse goes once the row changes, and Undo doesn't bring it back" {
   tab = leg_with_pegs([200.0, 200.0])
   for button in ["Even", "Undo"] { tab.click(button) }
   expect text_of(tab, "#hint").starts_with("Tap to add one peg")
+}
+
+type Change = tap | clear | undo | redo
+type Changes = List<Change> where it.size <= 6
+
+test "there's an excuse just when a tap did nothing to the row as it is" (changes: Changes) {
+  set_time_limit(120s)
+  tab = open_blank_tab()
+  tab.store(:local, "fiddle-row", `{"pegs":[5000000]}`)
+  tab.visit("/")
+  var is_due = false
+  for change in changes {
+    before = pegs(tab)
+    match change {
+      :tap => tab.press_in(workbench, "space")
+      :clear => if not before.is_empty() { tab.click("Clear the leg") }
+      :undo => tab.press_in(workbench, "ctrl+z")
+      :redo => tab.press_in(workbench, "ctrl+shift+z")
+    }
+
+    is_due = pegs(tab) == before and (is_due or change is :tap)
+    expect tab.count(css("#hint strong")) == Int(is_due)
+  }
 }
