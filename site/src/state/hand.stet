@@ -24,6 +24,12 @@ pub live pressing_pointer = @gesture?.pointer
 var unchanged: Row? = none
 pub live changed_nothing = @unchanged == workshop.row
 
+task forget_excuse {
+  run while not @changed_nothing
+
+  @unchanged = none
+}
+
 pub fn pick_up(chosen: Tool) {
   finish()
   @tool = chosen
