@@ -19,8 +19,11 @@ live older_row = storage.slot("fiddle-row", first_row, on.outside_change: @histo
 live older_tune = storage.slot<Text>("fiddle-tune", first_tune, on.outside_change: @history.clear())
 
 // Only this area outlasts a browser that's killed.
-live saved_row = storage.slot("fiddle-row", @older_row.value, area: :unsent, on.outside_change: @history.clear())
-live saved_tune = storage.slot("fiddle-tune", @older_tune.value, area: :unsent, on.outside_change: @history.clear())
+live saved_row =
+  storage.slot("fiddle-row", @older_row.value, area: :unsent, on.outside_change: @history.clear())
+
+live saved_tune =
+  storage.slot("fiddle-tune", @older_tune.value, area: :unsent, on.outside_change: @history.clear())
 
 live saved = Work { row: @saved_row.value, tune: @saved_tune.value }
 
