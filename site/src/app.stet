@@ -15,8 +15,10 @@ import ./views/tune_panel { TunePanel }
 with Speaker = WebAudio {}
 
 // A click with no peg, or a peg that's passed in silence, would break the page's first rule. So no
-// other code may play clicks or lift the leg.
+// other code may play clicks, or move or lift the leg.
 claim never uses Speaker.play except [player.advance]
+claim never uses Bow.follow except [player.advance]
+claim never uses Bow.glide except [player.advance]
 claim never uses Bow.lift except [player.rewind, player.play_or_stop]
 
 const commands = [

@@ -42,7 +42,7 @@ pub fn Bow.new(position: Place = 0) -> Bow {
 
 // Tells the bow that the hand has moved. It then owes a click for each peg on the way.
 pub fn Bow.pull(edit self, to: Place) {
-  claim @route.end() == to
+  claim @route.end() == to and @time == old @time
   claim every place: Place {
     @route.owed(place) == (old @route).owed(place) + Int(crosses(old @route.end(), to, place))
   }
@@ -53,7 +53,7 @@ pub fn Bow.pull(edit self, to: Place) {
 
 // Lifts the leg off the wing, and sets it down somewhere else. That crosses nothing.
 pub fn Bow.lift(edit self, to: Place) {
-  claim @route.position == to and @route.is_done()
+  claim @route.position == to and @route.is_done() and @time == old @time
 
   @route = Route(to)
 }

@@ -1,5 +1,5 @@
 // The ways to change a row by hand.
-import ./row { Place, Row, least_gap }
+import ./row { Place, Row, least_gap, leg_length }
 
 // Lays pegs `gap` apart on the way from one place to another, in place of those that were there.
 // Returns the last one that it laid, which is where the drawing goes on from.
@@ -12,6 +12,14 @@ pub fn draw(edit row: Row, from: Place, to: Place, gap: Place) -> Place {
 
   // Nor does it put one there.
   claim every peg in row.pegs { is_in_the_way(peg, from, to) or (old row).pegs.has(peg) }
+
+  // It does lay pegs, and leaves none but its own between where it starts and ends.
+  claim (result - from) % gap == 0
+  claim every place in 1..=leg_length {
+    if from < place <= result or result <= place < from {
+      row.pegs.has(place) == ((place - from) % gap == 0)
+    }
+  }
 
   var last = from
   while (to - last).abs() >= gap {
@@ -53,6 +61,12 @@ pub fn pluck(edit row: Row, place: Place, reach: Place) {
 pub fn crowd(edit row: Row, center: Place, reach: Place, percent: i8) {
   claim row.pegs.size == (old row).pegs.size
   claim every i, peg in (old row).pegs { (peg - center).abs() < reach or row.pegs[i] == peg }
+
+  // Crowding never moves a peg away from the center, and spreading never moves one toward it.
+  claim every i, peg in (old row).pegs {
+    gain = (peg - center).abs() - (row.pegs[i] - center).abs()
+    if percent >= 0 { gain >= 0 } else { gain <= 0 }
+  }
 
   for index in 0..row.pegs.size {
     peg = row.pegs[index]
