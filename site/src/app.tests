@@ -20,10 +20,11 @@ test "a whole gesture is one step to undo, and one that does nothing is none" {
 
 test "a gesture that's cut short by changing panels is kept, and can be undone" {
   tab = open_tab("/")
+  is_by_finger = each(false, true)
   tab.point_at(workbench, 110.0, 220.0)
-  tab.pointer_down()
+  if is_by_finger { tab.finger_down(workbench, 110.0, 220.0) } else { tab.pointer_down() }
   tab.press_in("Draw the pegs", "right")
-  tab.pointer_up()
+  if is_by_finger { tab.finger_up() } else { tab.pointer_up() }
   expect pegs(tab).size == twinkle_pegs + 1
   tab.click("Undo")
   expect pegs(tab).size == twinkle_pegs

@@ -7,6 +7,7 @@ const lead = 45_000
 const least_lead = 5_000
 const most_lead = 250_000
 
+// A pause that's any shorter may be part of the rhythm.
 const long_silence = 250_000
 
 // A passage's times on the leg's clock, and what to add to them to get the card's.

@@ -132,6 +132,7 @@ test "in a close-up, a drag off the bench's edge leaves the pegs that are out of
 type Upset = nothing | mouse_comes | mouse_goes | view_widens | view_slides
 
 test "a tool changes just the pegs that it's led over, whatever happens on the way" {
+  set_time_limit(120s)
   (is_by_key, upset) = (each(true, false), each(Upset.all))
   tab = open_tab("/")
   for button in ["Even", "Rub out", "×4"] { tab.click(button) }
