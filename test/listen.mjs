@@ -41,17 +41,54 @@ async function takeHold(tab) {
   const xOf = (place) => stage.x + ((1100 - place) * stage.width) / 1200;
   const y = stage.y + stage.height / 2;
   await tab.mouse("mousePressed", xOf(0), y);
+
+  // Chromium joins real moves only when they beat a frame, so this makes the joined event itself.
+  const report = (reports) =>
+    tab.run((moves, clientY) => {
+      const eventFor = ({ clientX, time }, coalescedEvents) => {
+        const init = { clientX, clientY, pointerId: 1, buttons: 1, bubbles: true, coalescedEvents };
+        const event = new PointerEvent("pointermove", init);
+        return Object.defineProperty(event, "timeStamp", { value: time });
+      };
+      const joined = eventFor(moves.at(-1), moves.map((move) => eventFor(move)));
+      document.querySelector("#stage").dispatchEvent(joined);
+    }, reports.map(({ place, time }) => ({ clientX: xOf(place), time })), y);
+
   return {
-    // Chromium joins real moves only when they beat a frame, so this makes the joined event itself.
-    moveWithinOneFrame: (places) =>
-      tab.run((xs, clientY) => {
-        const at = (clientX) => ({ clientX, clientY, pointerId: 1, buttons: 1, bubbles: true });
-        const coalescedEvents = xs.map((x) => new PointerEvent("pointermove", at(x)));
-        const event = new PointerEvent("pointermove", { ...at(xs.at(-1)), coalescedEvents });
-        document.querySelector("#stage").dispatchEvent(event);
-      }, places.map(xOf), y),
+    report,
+    moveWithinOneFrame: (places) => report(places.map((place) => ({ place, time: 0 }))),
     letGoAt: (place) => tab.mouse("mouseReleased", xOf(place), y),
   };
+}
+
+// How far the leg has slid, in thousandths of its length.
+const slid = (tab) =>
+  tab.run(() => 600 - document.querySelector(".sliding").transform.baseVal[0].matrix.e);
+
+// Drags at Play's usual speed for 3.5 seconds, and gives the furthest that the leg was behind.
+async function dragSteadily(tab, reportsASecond, framesASecond) {
+  const [speed, period, frame] = [0.25, 1000 / reportsASecond, 1000 / framesASecond];
+  const start = await slid(tab);
+  const hand = await takeHold(tab);
+  let time = period, behind = 0;
+  for (let now = frame; now < 3501; now += frame) {
+    const reports = [];
+    for (; time <= now; time += period) reports.push({ place: time * speed, time });
+    if (reports.length) await hand.report(reports);
+    behind = Math.max(behind, start + now * speed - (await slid(tab)));
+    await wait(tab, frame, [frame]);
+  }
+  return behind;
+}
+
+async function cutTune(tab, text) {
+  await tab.click("[role=tab]:last-of-type");
+  await wait(tab, 50);
+  await tab.click(".writing input");
+  await tab.run(() => document.activeElement.select());
+  await tab.send("Input.insertText", { text });
+  await tab.click(".writing button");
+  await wait(tab, 50);
 }
 
 test("one peg makes one short sound, which is loud enough to hear", () => {
@@ -68,6 +105,20 @@ test("Play sounds each peg and each pitch of the tune, though the frames are une
   assert.equal(times.length, 552);
   assert.deepEqual(notes(times), twinkle);
 });
+
+for (const [reports, frames] of [[125, 60], [65, 60], [60, 144]]) {
+  test(`a steady hand plays a level A, with ${reports} reports on ${frames} frames`, async () => {
+    const tab = await openStudio(chromium);
+    await cutTune(tab, "A" + " -".repeat(15));
+    const behind = await dragSteadily(tab, reports, frames);
+    const times = (await heard(tab)).filter((time) => time >= 500);
+    const pauses = times.slice(1).map((time, i) => time - times[i]);
+    const [least, most] = [Math.min(...pauses), Math.max(...pauses)];
+    assert.ok(times.length >= 3 * A, `There are ${times.length} clicks.`);
+    assert.ok(4.519 <= least && most <= 4.572, `The pauses are from ${least} to ${most} ms.`);
+    assert.ok(behind <= 40, `The leg was ${behind} pixels behind.`);
+  });
+}
 
 test("a flick along the fullest row sounds all 2,000 pegs, and doesn't distort", async () => {
   const tab = await openStudio(chromium, comb(5_000));
@@ -131,6 +182,13 @@ test("a hand that turns within one frame sounds each peg that it crossed", async
   await hand.letGoAt(250);
   await wait(tab, 1000);
   assert.equal((await heard(tab)).length, 5 + 3 + 6 + 5);
+});
+
+test("a drag there and back with one time on every report sounds each peg twice", async () => {
+  const tab = await openStudio(chromium);
+  await (await takeHold(tab)).moveWithinOneFrame([500, 1000, 500, 0]);
+  await wait(tab, 1000);
+  assert.equal((await heard(tab)).length, 1104);
 });
 
 test("a browser that can't list a frame's moves still follows the hand", async () => {

@@ -24,7 +24,9 @@ function setUp({ pegs, sampleRate }) {
       card = this;
     }
     get state() { return this.#state; }
-    get currentTime() { return cardTime / 1000; }
+
+    // A sound that started between two samples would be blurred, and `findClicks` would miscount.
+    get currentTime() { return Math.floor(cardTime) / 1000; }
     async resume() { this.#state = "running"; }
   };
 
