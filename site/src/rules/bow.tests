@@ -47,6 +47,129 @@ test "a steady hand gives a steady pitch, though it's reported in whole pixels" 
   expect pauses(clicks[50..]).all(pause => 7_920 <= pause <= 8_080)
 }
 
+type ReportRate = Int where 60 <= it <= 1000
+type FrameRate = Int where 60 <= it <= 144
+
+// The rates are for a second. The reports are out of step by `offset` tenths of one.
+data Device { reports: ReportRate, frames: FrameRate, offset: Tenth }
+
+// Where a hand is at some millisecond, which may be past an end of the leg.
+data Waypoint { time: F64, place: F64 }
+
+// The hand moves evenly from each waypoint to the next.
+fn place_at(path: [Waypoint], time: F64) -> Int {
+  next = path.find_where(point => point.time > time) else path.size - 1
+  (from, to) = (path[next - 1], path[next])
+  share = (time - from.time) / (to.time - from.time)
+  (from.place + share * (to.place - from.place)).round().to_int_clamped()
+}
+
+// Scrapes the fullest row, where a waver shows most. Each frame brings the reports that have been
+// made since the last one.
+fn clicks_along(path: [Waypoint], device: Device) -> List<Click> {
+  row = comb(5_000)
+  (period, end) = (1000.0 / F64(device.reports), path[path.size - 1].time)
+  var bow = Bow(place_at(path, 0.0)), clicks = List<Click>()
+  var time = period * F64(device.offset) / 10.0, now = 0.0
+  while now < end + 200.0 {
+    now += 1000.0 / F64(device.frames)
+    while time <= min(now, end) {
+      bow.pull(place_at(path, time).clamp(0, leg_length))
+      time += period
+    }
+
+    clicks.append(bow.follow(row, now.to_int_clamped() - bow.time / 1000))
+  }
+
+  clicks
+}
+
+// Judges the last stretch of a path, from half a second into it until the leg has caught up.
+fn expect_level_stroke(path: [Waypoint], device: Device) {
+  (from, to) = (path[path.size - 2], path[path.size - 1])
+  speed = (to.place - from.place) / (to.time - from.time)
+  clicks = clicks_along(path, device).filter(click => F64(click.time) / 1000.0 >= from.time + 500.0)
+  expect clicks.size >= 2
+  for pause in pauses(clicks) {
+    cents = 1200.0 * (F64(pause) / 1000.0 / (5_000.0 / speed.abs())).log2()
+    expect cents.abs() <= 10.0
+  }
+
+  for click in clicks {
+    crossed_at = from.time + (F64(click.peg) - from.place) / speed
+    expect F64(click.time) / 1000.0 - crossed_at <= 160.0
+  }
+}
+
+// Semitones from Play's usual speed. That's from a peg a second to the whole leg in half a second.
+type Pace = Int where -108 <= it <= 36
+
+fn speed_at(pace: Pace) -> F64 { 2_500.0 * (F64(pace) / 12.0).exp2() }
+
+fn mirrored(path: [Waypoint]) -> List<Waypoint> {
+  path.map(point => Waypoint { ..point, place: F64(leg_length) - point.place })
+}
+
+test "an even stroke is level, right up to where it stops or runs off the leg" (
+  device: Device,
+  pace: Pace,
+) {
+  path = [
+    Waypoint { time: 0.0, place: 0.0 },
+    Waypoint { time: 3500.0, place: 3500.0 * speed_at(pace) },
+  ]
+  expect_level_stroke(path, device)
+  expect_level_stroke(mirrored(path), device)
+}
+
+test "an even stroke is level after a flick back, with or without a pause" (
+  device: Device,
+  pace: Pace,
+  pause: u8,
+) {
+  start = 150.0 + F64(pause)
+  path = [
+    Waypoint { time: 0.0, place: F64(leg_length) },
+    Waypoint { time: 150.0, place: 100_000.0 },
+    Waypoint { time: start, place: 100_000.0 },
+    Waypoint { time: start + 3500.0, place: 100_000.0 + 3500.0 * speed_at(pace) },
+  ]
+  expect_level_stroke(path, device)
+  expect_level_stroke(mirrored(path), device)
+}
+
+test "an even stroke is level when it begins past an end of the leg" (
+  device: Device,
+  pace: Pace,
+  run_up: u8,
+) {
+  start = -3.0 * F64(run_up) * speed_at(pace)
+  path = [
+    Waypoint { time: 0.0, place: 500_000.0 },
+    Waypoint { time: 200.0, place: start },
+    Waypoint { time: 3700.0, place: start + 3500.0 * speed_at(pace) },
+  ]
+  expect_level_stroke(path, device)
+  expect_level_stroke(mirrored(path), device)
+}
+
+test "a hand that speeds up or slows down is heard to slide" (device: Device, is_rising: Bool) {
+  // Its speed changes by an octave in each second, a hundredth at a time.
+  octaves = if is_rising { 1.0 } else { -1.0 }
+  var path: List<Waypoint> = [Waypoint { time: 0.0, place: 0.0 }]
+  for step in 0..150 {
+    speed = 2_500.0 * (octaves * F64(step) / 100.0).exp2()
+    path.push(Waypoint { time: path[step].time + 10.0, place: path[step].place + 10.0 * speed })
+  }
+
+  // Each click has the pitch that the hand's speed gave from 0 to 0.16 of a second before it.
+  clicks = clicks_along(path, device).filter(click => 500_000 <= click.time <= 1_500_000)
+  for i, pause in pauses(clicks) {
+    stroked_at = (2_000.0 / F64(pause)).log2() / octaves
+    expect 0.0 <= F64(clicks[i].time) / 1_000_000.0 - stroked_at <= 0.16
+  }
+}
+
 test "a glide keeps exact time from one frame to the next, and stops at the end" {
   row = comb(20_000)
   var bow = Bow(), clicks = List<Click>()
