@@ -1,8 +1,8 @@
 // Moves the leg through time, a millisecond at a tick, and times the click of each peg that it
-// crosses. A pointer reports in jumps, which would sound like gravel, so the leg has a little
-// weight.
+// crosses.
 import ./route { Route }
 import ./row { Place, Row, crosses, leg_length }
+import ./smoothing { Report, Smoothing, top_speed }
 
 // `time` is in microseconds since the bow was made.
 pub data Click { peg: Place, time: Int }
@@ -13,41 +13,42 @@ spec fn are_in_order(clicks: [Click], start: Int, end: Int) -> Bool {
     and every i in 1..clicks.size { clicks[i - 1].time <= clicks[i].time }
 }
 
-// Speeds are in nanometers a millisecond. At the top one, the whole leg takes a tenth of a second.
-const top_speed = 100_000
-const least_speed = 20
-
-// The share of its distance that each stage of the smoothing passes on in a tick. With three
-// stages, the leg is about a tenth of a second behind the hand.
-const flow = 0.028
-
-// The distance still to go drains through two pools, which even out the pointer's jumps.
-type Smoothing { gathering: F64 = 0.0, moving: F64 = 0.0 }
-
-fn Smoothing.next_speed(edit self, distance_left: Int) -> Place {
-  claim 0 < least_speed <= result
-
-  waiting = F64(distance_left) - @gathering - @moving
-  speed = flow * @moving
-  @moving += flow * @gathering - speed
-  @gathering += flow * (waiting - @gathering)
-  speed.to_int_clamped(least_speed, top_speed)
+pub type Bow {
+  pub readonly route: Route,
+  pub readonly time: Int,
+  smoothing: Smoothing,
+  hand: Report?,
 }
-
-pub type Bow { pub readonly route: Route, pub readonly time: Int, smoothing: Smoothing }
 
 pub fn Bow.new(position: Place = 0) -> Bow {
-  Bow { route: Route(position), time: 0, smoothing: Smoothing {} }
+  Bow { route: Route(position), time: 0, smoothing: Smoothing(), hand: none }
 }
 
-// Tells the bow that the hand has moved. It then owes a click for each peg on the way.
-pub fn Bow.pull(edit self, to: Place) {
-  claim @route.end() == to and @time == old @time
+// The last hand's reports say nothing of a new one's speed.
+pub fn Bow.take_hold(edit self) {
+  claim identical(@route, old @route) and @time == old @time
+
+  @hand = none
+}
+
+// Tells the bow where the hand is. It then owes a click for each peg on the way, whatever the
+// report's time is.
+pub fn Bow.pull(edit self, report: Report) {
+  claim @route.end() == report.place.clamp(0, leg_length) and @time == old @time
   claim every place: Place {
-    @route.owed(place) == (old @route).owed(place) + Int(crosses(old @route.end(), to, place))
+    @route.owed(place)
+      == (old @route).owed(place) + Int(crosses(old @route.end(), @route.end(), place))
   }
 
-  if @route.is_done() { @smoothing = Smoothing {} }
+  if @route.is_done() { @smoothing = Smoothing() }
+  to = report.place.clamp(0, leg_length)
+
+  // A slow hand is reported in one place many times, and all of that time belongs to its next move.
+  if @hand?.place != report.place {
+    if to != @route.end() { @smoothing.add(@hand, report, (to - @route.end()).abs()) }
+    @hand = report
+  }
+
   @route.extend(to)
 }
 
@@ -56,6 +57,11 @@ pub fn Bow.lift(edit self, to: Place) {
   claim @route.position == to and @route.is_done() and @time == old @time
 
   @route = Route(to)
+}
+
+// How far the leg could go at top speed in the longest that it may take to catch up.
+spec fn Bow.lag(self) -> Int {
+  @route.lag(top_speed) + top_speed * ((@smoothing.time_left + 999) / 1000)
 }
 
 // Follows the hand for a while.
@@ -71,19 +77,20 @@ pub fn Bow.follow(edit self, row: Row, milliseconds: Size) -> List<Click> {
   claim @time == old @time + milliseconds * 1000
   claim are_in_order(result, old @time, @time)
 
-  // Whatever the smoothing does, the leg gains on the hand until it has caught up.
-  claim @route.is_done()
-    or 0 < @route.lag(least_speed) <= (old @route).lag(least_speed) - least_speed * milliseconds
+  // Whatever the smoothing does, its time runs out, and then the leg catches up at top speed.
+  claim @route.is_done() or 0 < @lag() <= (old self).lag() - top_speed * milliseconds
 
   var clicks = List<Click>()
   for tick in 0..milliseconds {
     invariant are_in_order(clicks, old @time, @time)
-    invariant @route.is_done()
-      or @route.lag(least_speed) <= (old @route).lag(least_speed) - least_speed * tick
+    invariant @route.is_done() or @lag() <= (old self).lag() - top_speed * tick
 
     speed = @smoothing.next_speed(@route.length())
     from = @route.position
-    clicks.append(timed(@route.advance(row, speed), from, @time, speed))
+    if speed > 0 {
+      clicks.append(timed(@route.advance(row, speed), from, @time, speed))
+    }
+
     @time += 1000
   }
 

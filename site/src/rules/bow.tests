@@ -6,15 +6,15 @@ fn pauses(clicks: [Click]) -> List<Int> {
   List.filled_by(clicks.size - 1, i => clicks[i + 1].time - clicks[i].time)
 }
 
-test "the clicks are the pegs that the hand crossed, in order" (
+test "the clicks are the pegs that the hand crossed, in order, whatever times it reports" (
   tenths: List<Tenth>,
-  moves: List<(Tenth, u8)>,
+  moves: List<(Tenth, u8, Size)>,
 ) {
   tenth = leg_length / 10
   row = row_of(tenths.map(n => n * tenth))
   var bow = Bow(), heard = List<Click>(), expected = List<Int>(), hand = 0
-  for (to, pause) in moves {
-    bow.pull(to * tenth)
+  for (to, pause, time) in moves {
+    bow.pull(Report { place: to * tenth, time })
     heard.append(bow.follow(row, pause))
     for n in hand + 1..=to { expected.push(n * tenth) }
     for n in reverse to + 1..=hand { expected.push(n * tenth) }
@@ -29,7 +29,7 @@ test "the clicks are the pegs that the hand crossed, in order" (
 
 test "a jump along the fullest row still gives each peg a moment of its own" {
   var bow = Bow()
-  bow.pull(leg_length)
+  bow.pull(Report { place: leg_length, time: 0 })
   clicks = bow.follow(comb(5_000), 700)
   expect clicks.size == 2000
   expect pauses(clicks).all(pause => pause >= 49)
@@ -40,11 +40,41 @@ test "a steady hand gives a steady pitch, though it's reported in whole pixels" 
   var bow = Bow(), clicks = List<Click>()
   for frame in 1..=200 {
     // This is 250 pixels a second, so the pegs should be 8 ms apart.
-    bow.pull(frame * 17 / 4 * 10_000)
+    bow.pull(Report { place: frame * 17 / 4 * 10_000, time: frame * 17_000 })
     clicks.append(bow.follow(row, 17))
   }
 
   expect pauses(clicks[50..]).all(pause => 7_920 <= pause <= 8_080)
+}
+
+test "a steady hand is level again after a stall" {
+  row = comb(20_000)
+  stall = each(3, 5, 8, 60)
+  var bow = Bow(), clicks = List<Click>()
+  for frame in 1..=200 {
+    bow.pull(Report { place: frame * 40_000, time: frame * 16_000 })
+
+    // Some frames before the 100th are missed, and the page makes up at most 100 ms of them.
+    if frame == 100 {
+      _ = bow.follow(row, min(16 * stall, 100))
+    } else if frame <= 100 - stall or frame > 100 {
+      heard = bow.follow(row, 16)
+      if frame > 130 { clicks.append(heard) }
+    }
+  }
+
+  expect pauses(clicks).all(pause => 7_999 <= pause <= 8_001)
+}
+
+test "a steady hand is level when its reports repeat a pixel" {
+  row = comb(20_000)
+  var bow = Bow(), clicks = List<Click>()
+  for time in 1..=3000 {
+    bow.pull(Report { place: time / 4 * 10_000, time: time * 1000 })
+    if time % 17 == 0 { clicks.append(bow.follow(row, 17)) }
+  }
+
+  expect pauses(clicks[50..]).all(pause => 7_999 <= pause <= 8_001)
 }
 
 type ReportRate = Int where 60 <= it <= 1000
@@ -74,7 +104,11 @@ fn clicks_along(path: [Waypoint], device: Device) -> List<Click> {
   while now < end + 200.0 {
     now += 1000.0 / F64(device.frames)
     while time <= min(now, end) {
-      bow.pull(place_at(path, time).clamp(0, leg_length))
+      bow.pull(Report {
+        place: place_at(path, time),
+        time: (time * 1000.0).round().to_int_clamped(),
+      })
+
       time += period
     }
 
@@ -138,19 +172,28 @@ test "an even stroke is level after a flick back, with or without a pause" (
   expect_level_stroke(mirrored(path), device)
 }
 
+// The hand overshoots the hip, and takes up to three quarters of a second to come back to it.
+fn overshooting(pace: Pace, run_up: u8) -> List<Waypoint> {
+  start = -3.0 * F64(run_up) * speed_at(pace)
+  [
+    Waypoint { time: 0.0, place: 500_000.0 },
+    Waypoint { time: 200.0, place: start },
+    Waypoint { time: 3700.0, place: start + 3500.0 * speed_at(pace) },
+  ]
+}
+
 test "an even stroke is level when it begins past an end of the leg" (
   device: Device,
   pace: Pace,
   run_up: u8,
 ) {
-  start = -3.0 * F64(run_up) * speed_at(pace)
-  path = [
-    Waypoint { time: 0.0, place: 500_000.0 },
-    Waypoint { time: 200.0, place: start },
-    Waypoint { time: 3700.0, place: start + 3500.0 * speed_at(pace) },
-  ]
-  expect_level_stroke(path, device)
-  expect_level_stroke(mirrored(path), device)
+  expect_level_stroke(overshooting(pace, run_up), device)
+  expect_level_stroke(mirrored(overshooting(pace, run_up)), device)
+}
+
+test "a peg at the very end isn't struck while the leg waits for a hand that comes in" {
+  device = Device { reports: 127, frames: 60, offset: 1 }
+  expect_level_stroke(mirrored(overshooting(-3, 235)), device)
 }
 
 test "a hand that speeds up or slows down is heard to slide" (device: Device, is_rising: Bool) {

@@ -94,6 +94,7 @@ pub fn Route.advance(edit self, row: Row, distance: Place) -> List<Place> {
   }
 
   claim every step in 0..=distance { @is_done() or @lag(step) <= (old self).lag(step) - step }
+  claim every step: Place { @lag(step) <= (old self).lag(step) }
   claim if (old self).is_done() { @is_done() }
 
   stop = @stops.first() else return []

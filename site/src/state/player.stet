@@ -3,6 +3,7 @@ import ../rules/bow { Bow, Click }
 import ../rules/ear { Ear }
 import ../rules/pitch { steady_speed }
 import ../rules/row { Place, Row, leg_length }
+import ../rules/smoothing { Report }
 import ../rules/voice { Passage }
 import ../speaker { Speaker }
 import ./workshop
@@ -63,10 +64,11 @@ pub fn wake() {
 // The newest finger takes over, so a release that was never reported can't leave the leg stuck.
 pub fn take_hold(pointer: Int, client_x: F64) {
   wake()
+  @bow.take_hold()
   @stroke = :by_hand(Grip { pointer, client_x, place: @bow.route.end() })
 }
 
-pub fn pull(to: Place) { @bow.pull(to) }
+pub fn pull(report: Report) { @bow.pull(report) }
 
 pub fn let_go(pointer: Int) {
   wake()

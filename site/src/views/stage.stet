@@ -2,6 +2,7 @@
 import browser
 import icons { Icon }
 import ../rules/row { leg_length }
+import ../rules/smoothing { Report }
 import ../state/player { Direction }
 import ../state/workshop
 import ./grasshopper { Grasshopper }
@@ -28,17 +29,22 @@ fn drag(event: PointerEvent) {
 fn follow(event: PointerEvent) {
   held = player.grip else return
   if held.pointer != event.id { return }
-  for client_x in path_of(event) {
+  for (client_x, time_stamp) in path_of(event) {
     moved = (held.client_x - client_x) / event.width * stage_width * nanometers_a_unit
-    player.pull((F64(held.place) + moved).round().to_int_clamped(0, leg_length))
+    player.pull(Report {
+      place: (F64(held.place) + moved).round().to_int_clamped(),
+      time: (time_stamp * 1000.0).round().to_int_clamped(0, Size.largest()),
+    })
   }
 }
 
-// A browser reports one move a frame, and a quick hand may have turned around within it.
-fn path_of(event: PointerEvent) -> List<F64> {
-  raw = browser.event_of(event.handle)?.as<browser.PointerEvent>() else return [event.client_x]
-  moves = raw.get_coalesced_events() catch _ { return [event.client_x] }
-  moves.map(move => move.client_x) + [event.client_x]
+// The place and time of each report. A browser joins a frame's reports into one event, and a quick
+// hand may have turned around within it.
+fn path_of(event: PointerEvent) -> List<(F64, F64)> {
+  last = (event.client_x, event.time_stamp)
+  raw = browser.event_of(event.handle)?.as<browser.PointerEvent>() else return [last]
+  moves = raw.get_coalesced_events() catch _ { return [last] }
+  moves.map(move => (move.client_x, move.time_stamp)) + [last]
 }
 
 // The tune reads from left to right, so it plays forward when the leg slides left.
