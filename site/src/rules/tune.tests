@@ -2,6 +2,8 @@ import ./scores { Entry, Meant, score }
 
 fn pitches(text: Str) -> List<Int> { parse(text).notes.map(note => Int(note.pitch)) }
 
+fn names(text: Str) -> Text { parse(text).notes.map(note => note.name).join(" ") }
+
 fn timing(text: Str) -> Text {
   parse(text).notes.map(note => "{note.start}-{note.end}").join(" ")
 }
@@ -11,6 +13,12 @@ expect pitches("ccgg, abc | e’") == [0, 0, 7, 7, 9, 11, 0, 16]
 expect pitches("F# Bb E♭' C'#") == [6, 10, 15, 13]
 expect parse("f# Bb c’").notes.map(note => note.name) == ["F♯", "B♭", "C'"]
 expect pitches("  ").is_empty()
+
+expect names("c,d,eb|f g") == "C D E♭ F G"
+expect names("eb' bb-") == "E♭' B♭" and timing("eb' bb-") == "0-1 1-3"
+expect names("abc") == "A B C" and names("Abc") == "A♭ C"
+expect names("BB") == "B B" and names("b b") == "B B"
+expect names("e'b eb-eb eB") == "E' B E B E B E B"
 
 expect timing("C - - D . E") == "0-3 3-4 5-6"
 expect timing(". C . - D") == "1-2 4-5"
@@ -26,6 +34,8 @@ test "any tune is read as it was meant, however it's spaced" (entries: List<Entr
 expect parse("C H") fails Mistake.not_a_note("H")
 expect parse("C #") fails Mistake.not_a_note("#")
 expect parse("Cb") fails Mistake.out_of_range("C♭")
+expect parse("cb") fails Mistake.out_of_range("C♭")
+expect parse("cbé") fails Mistake.not_a_note("é")
 expect parse("C''") fails Mistake.out_of_range("C''")
 expect parse("- C") fails Mistake.nothing_to_hold
 
@@ -34,3 +44,5 @@ expect without_last_step("ccgg") == "ccg"
 expect without_last_step("C - -") == "C -"
 expect without_last_step("C é") == "C"
 expect without_last_step("") == ""
+expect without_last_step("c eb") == "c"
+expect names(without_last_step("abc")) == "A B"

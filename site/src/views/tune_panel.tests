@@ -76,6 +76,26 @@ test "a tune that can't be read is explained, and isn't cut" {
   expect notes_on_leg(tab).starts_with("C C G G")
 }
 
+test "Frère Jacques in small letters is cut as the page's own is" {
+  tab = open_panel()
+  tab.click("Frère Jacques")
+  tab.type("Your tune", "f g a f f g a f a bb c' - a bb c' -")
+  expect text_of(tab, ".notes li") == "F G A F F G A F A B♭ C' A B♭ C'"
+  expect text_of(tab, "#verdict") == "It’s on the leg, in 710 pegs. Now scrape it!"
+}
+
+test "a longer word in small letters has no flats" {
+  tab = open_panel()
+  tab.type("Your tune", each("bagabbb", "b a g a bbb"))
+  expect text_of(tab, ".notes li") == "B A G A B B B"
+  expect text_of(tab, "#verdict") == "It fits, and will take 323 pegs."
+}
+
+test "a phone's keyboard is told to leave the tune as it's typed" {
+  (name, value) = each(("autocapitalize", "none"), ("autocorrect", "off"), ("spellcheck", "false"))
+  expect open_panel().attribute("Your tune", name) == value
+}
+
 test "every song in the book fits" {
   tab = open_panel()
   for song in Song.all {
