@@ -46,3 +46,53 @@ expect without_last_step("C é") == "C"
 expect without_last_step("") == ""
 expect without_last_step("c eb") == "c"
 expect names(without_last_step("abc")) == "A B"
+
+// Every text of up to `length` of these characters.
+fn all_texts(alphabet: Str, length: Int) -> List<Text> {
+  var texts: List<Text> = [""]
+  if length == 0 { return texts }
+  for rest in all_texts(alphabet, length - 1) {
+    for char in alphabet.chars { texts.push("{char}{rest}") }
+  }
+
+  texts
+}
+
+type Reading = read(Tune) | refused(Mistake)
+
+fn reading(text: Str) -> Reading {
+  tune = parse(text) catch mistake { return :refused(mistake) }
+  :read(tune)
+}
+
+// Puts a small word's notes in capitals, with a sign for each flat. It's written from README.md.
+fn spelled_out(word: Str) -> Text {
+  letters = word.bytes.count(byte => byte is 'a'..='z')
+  for letter in "abcdefg".chars {
+    if letters == 2 and word.contains("{letter}b") {
+      return word.replace("{letter}b", "{letter}♭").upper_ascii()
+    }
+  }
+
+  word.upper_ascii().replace("H", "h")
+}
+
+test "a word in small letters has a flat just when it's a note and a b, whatever is around it" {
+  between = each(" ", ",", "|", "\t", "\u{a0}")
+  for word in all_texts("abcdefgh'#-.", 4) {
+    expect reading(word) == reading(spelled_out(word))
+    expect reading("e{between}{word}{between}b") == reading("E {spelled_out(word)} B")
+  }
+}
+
+test "Take back takes one beat off any tune, and leaves the rest as it was" {
+  for text in all_texts("abcB'-., ", 5) {
+    :read(before) = reading(text) else continue
+    shorter = without_last_step(text)
+    after = parse(shorter)
+    expect after.beats == max(0, before.beats - 1) and shorter.size <= text.size
+    expect after.notes == before.notes
+      .filter(note => note.start < after.beats)
+      .map(note => Note { ..note, end: min(note.end, after.beats) })
+  }
+}
