@@ -1,5 +1,6 @@
 // Reads a tune such as "C C G G A A G -". A dash holds a note for another beat, and a dot is a
 // rest.
+import unicode
 import ./pitch { Pitch }
 
 // `name` is the note as its writer spelled it. `start` and `end` are in beats.
@@ -24,12 +25,40 @@ table natural(letter: Char) -> Int? {
   else       => none
 }
 
-pub fn parse(text: Str) -> Tune {
+pub fn parse(text: Str) -> Tune { read_tune(with_capital_flats(chars_of(text))) }
+
+fn chars_of(text: Str) -> List<Char> {
+  var chars = List<Char>()
+  for char in text.chars { chars.push(char) }
+  chars
+}
+
+fn is_between_words(char: Char) -> Bool { char is ',' | '|' | ' ' | '\t' | '\u{a0}' }
+
+// Finds the note in each word whose only letters are a small note and, straight after it, a "b".
+fn small_flats(chars: [Char]) -> List<Int> {
+  var found = List<Int>(), letters = List<Int>()
+  for i, char in chars + [' '] {
+    if unicode.is_letter(char) { letters.push(i) }
+    if not is_between_words(char) { continue }
+    if letters is [first, last] and chars[first..=last] is ['a'..='g', 'b'] { found.push(first) }
+    letters.clear()
+  }
+
+  found
+}
+
+fn with_capital_flats(take chars: List<Char>) -> List<Char> {
+  for i in small_flats(chars) { chars[i] = chars[i].upper_ascii() }
+  chars
+}
+
+fn read_tune(chars: [Char]) -> Tune {
   var tune = Tune {}, unread = Deque<Char>()
-  for char in text.chars { unread.push_back(char) }
+  for char in chars { unread.push_back(char) }
   while unread.pop_front() is some(char) {
+    if is_between_words(char) { continue }
     match char {
-      ',' | '|' | ' ' | '\t' | '\u{a0}' => {}
       '-' | '–' => tune.hold(1)
       '.' => tune.beats += 1
       // A phone's keyboard makes these out of two dashes and three dots.
@@ -48,21 +77,25 @@ pub fn parse(text: Str) -> Tune {
 // Takes the last note, hold or rest off a tune, even one that's written without spaces. If the tune
 // can't be read, it takes one character.
 pub fn without_last_step(text: Str) -> Text {
-  beats = beats_in(text)
-  var chars = List<Char>()
-  for char in text.chars { chars.push(char) }
-  while chars.pop() is not none {
-    shorter = chars.map(char => "{char}").join("")
-    if beats is none or (beats_in(shorter) is some(fewer) and beats != fewer) {
-      return shorter.trim()
+  var chars = chars_of(text)
+  meant = with_capital_flats(chars)
+  beats = beats_in(meant)
+  while chars.pop() is not none and beats is not none {
+    if beats_in(meant[..chars.size]) is some(fewer) and beats != fewer {
+      // What's left of "abc" would be read as a flat, so it becomes "a b".
+      for i in small_flats(chars) {
+        if chars[i] == meant[i] { chars.insert(i + 1, ' ') }
+      }
+
+      break
     }
   }
 
-  ""
+  chars.map(char => "{char}").join("").trim()
 }
 
-fn beats_in(text: Str) -> Size? {
-  tune = parse(text) catch _ { return none }
+fn beats_in(chars: [Char]) -> Size? {
+  tune = read_tune(chars) catch _ { return none }
   tune.beats
 }
 

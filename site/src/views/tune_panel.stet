@@ -24,6 +24,8 @@ pub view TunePanel() {
         placeholder="E D C - E D C -"
         maxlength="300"
         autocomplete="off"
+        autocapitalize="none"
+        autocorrect="off"
         spellcheck="false"
         value={workshop.tune}
         on.input={workshop.type_in(value)}
