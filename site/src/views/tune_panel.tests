@@ -1,4 +1,4 @@
-import test_tabs { BrowserTab, css, open_tab, wait }
+import test_tabs { BrowserTab, css, open_blank_tab, open_tab, wait }
 import ../rules/scores { Entry, score }
 import ../speaker { Speaker }
 import ../steps { Listener, notes_on_leg, played, points, slid, text_of }
@@ -124,4 +124,43 @@ test "the piano writes a tune, and hums without a click" {
   expect Speaker.hum.calls.map(call => call.args.hertz.round()) == [440.0, 740.0, 392.0]
   tab.click("Cut the pegs")
   expect notes_on_leg(tab) == "A F♯'" and played().is_empty()
+}
+
+fn open_saved(tune: Str) -> BrowserTab {
+  tab = open_blank_tab()
+  tab.store(:local, "fiddle-tune", "\"{tune}\"")
+  tab.visit("/")
+  tab.click("Cut a tune")
+  tab
+}
+
+fn says_full(tab: BrowserTab) -> Bool { tab.has_text(css("#verdict"), "The tune is full.") }
+
+fn delete_last_character(tab: BrowserTab) {
+  tab.press_in("Your tune", "end")
+  tab.press("backspace")
+}
+
+test "the piano stops at 300 characters, and the page says so until the tune changes" {
+  set_time_limit(120s)
+  tab = open_panel()
+  tab.click("New tune")
+  for _ in 0..150 { tab.click("C") }
+  expect not says_full(tab)
+  tab.click("C")
+  expect tab.value("Your tune").size == 299 and tab.count(css(".notes li")) == 150
+  expect says_full(tab) and tab.has_text(css("#verdict"), "Note 17, C, will run off the leg.")
+  tab.click("Take back")
+  expect tab.count(css(".notes li")) == 149 and not says_full(tab)
+}
+
+test "a longer tune that was saved opens whole, and can be shortened and cut" {
+  saved = "C ".repeat(169) + "C"
+  tab = open_saved(saved)
+  expect tab.value("Your tune") == saved
+  delete_last_character(tab)
+  expect tab.count(css(".notes li")) == 169
+  tab.click("Cut the pegs")
+  expect notes_on_leg(tab) == "C ".repeat(15) + "C"
+  expect text_of(tab, "#verdict strong") == "Note 17, C, ran off the leg."
 }
