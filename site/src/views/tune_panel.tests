@@ -164,3 +164,63 @@ test "a longer tune that was saved opens whole, and can be shortened and cut" {
   expect notes_on_leg(tab) == "C ".repeat(15) + "C"
   expect text_of(tab, "#verdict strong") == "Note 17, C, ran off the leg."
 }
+
+type Length = Int where 294 <= it <= 305
+
+// A tune with a sign that's one character but three bytes, and rests to make up its length.
+fn long_tune(length: Int) -> Text { "E♭ C ....F-........G" + ".".repeat(length - 20) }
+
+table Writer | label: Str | word: Str {
+  low_key    | "C"        | "C"
+  high_key   | "F♯'"      | "F♯'"
+  hold       | "Hold"     | "-"
+  rest       | "Rest"     | "."
+}
+
+type Edit = press(Writer) | take_back | delete | undo | cut
+type Edits = List<Edit> where it.size <= 6
+
+test "near the limit, a press adds all or nothing, and whatever is shown can be cut" (
+  length: Length,
+  edits: Edits,
+) {
+  set_time_limit(120s)
+  tab = open_saved(long_tune(length))
+  var earlier = List<Text>(), is_full = false
+  for step in edits + [:cut] {
+    before = tab.value("Your tune")
+    match step {
+      :press(writer) => {
+        tab.click(writer.label)
+        longer = "{before.trim()} {writer.word}"
+        is_full = longer.char_count() > 300
+        expect tab.value("Your tune") == if is_full { before } else { longer }
+        if not is_full { earlier.push(before) }
+      }
+      :take_back | :delete => {
+        if step is :delete { delete_last_character(tab) } else { tab.click("Take back") }
+        expect tab.value("Your tune").size < before.size
+        earlier.push(before)
+      }
+      :undo => {
+        tab.press_in("Cut a tune", "ctrl+z")
+        expect tab.value("Your tune") == (earlier.pop() else before)
+      }
+      :cut => {
+        if notes_on_leg(tab) != "D♯ C F" { earlier.push(before) }
+        tab.click("Cut the pegs")
+        expect notes_on_leg(tab) == "D♯ C F"
+      }
+    }
+
+    if tab.value("Your tune") != before { is_full = false }
+    expect says_full(tab) == is_full and tab.has_text(css("#verdict"), "Note 4, G,")
+  }
+}
+
+test "a tune of any length can be cut after it's shortened by hand" {
+  tab = open_saved(long_tune(each(300, 301, 302, 5_000)))
+  delete_last_character(tab)
+  if each(true, false) { tab.click("Cut the pegs") } else { tab.press("enter") }
+  expect notes_on_leg(tab) == "D♯ C F"
+}
