@@ -16,7 +16,24 @@ fn plan_for(written: Str) -> Plan {
   if parsed.notes.is_empty() { :blank } else { :ready(parsed, cut(parsed)) }
 }
 
-pub fn append(word: Str) { workshop.write("{workshop.tune.trim()} {word}".trim()) }
+// This is in characters. An older version of the page may have saved a longer tune.
+pub const longest_tune = 300
+
+// The tune that had no room for a press. It's forgotten once the tune changes, so that Undo can't
+// bring the message back.
+var full_tune: Text? = none
+pub live is_full = @full_tune == workshop.tune
+
+task forget_full_tune {
+  run while not @is_full
+
+  @full_tune = none
+}
+
+pub fn append(word: Str) {
+  longer = "{workshop.tune.trim()} {word}".trim()
+  if longer.char_count() > longest_tune { @full_tune = workshop.tune } else { workshop.write(longer) }
+}
 
 pub fn add_note(pitch: Pitch) {
   append(spell(pitch))

@@ -5,6 +5,9 @@
 .outcome { display: flex; flex-wrap: wrap; align-items: center; gap: 12px 16px; min-height: 46px }
 #verdict { margin: 0 }
 
+/* A full tune's notes would push the message off the screen. */
+#verdict.full { order: -1 }
+
 .notes { display: flex; flex-wrap: wrap; gap: 4px; margin: 0; padding: 0; list-style: none; counter-reset: note }
 .notes li { min-width: 32px; margin: 0; padding: 3px 4px; border: 2px solid transparent; border-radius: 8px; color: #17251a; font-weight: 700; line-height: 1.2; text-align: center }
 .notes li::after { content: counter(note); counter-increment: note; display: block; font-size: 0.68rem; font-weight: 400 }

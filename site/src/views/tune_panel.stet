@@ -18,11 +18,12 @@ pub view TunePanel() {
     </div>
     <Piano/>
     <form class="writing" on.submit={composer.cut_pegs()}>
+      // A browser won't submit a field that's over its limit, so the limit makes room for the tune.
       <input
         aria-label="Your tune"
         aria-describedby="verdict notation"
         placeholder="E D C - E D C -"
-        maxlength="300"
+        maxlength={max(composer.longest_tune, workshop.tune.char_count())}
         autocomplete="off"
         autocapitalize="none"
         autocorrect="off"
@@ -37,7 +38,7 @@ pub view TunePanel() {
     </form>
     <div class="outcome">
       if composer.plan is :ready(tune, _) { <Notes tune={tune}/> }
-      <p id="verdict" role="status"><Verdict/></p>
+      <p id="verdict" class.full={composer.is_full} role="status"><Verdict/></p>
     </div>
     <small id="notation" class="muted">
       "Notes are A to G. F# is sharp, Bb is flat and C' is high. A dash holds a note, and a dot is a rest."
@@ -58,6 +59,7 @@ view Notes(tune: Tune) {
 }
 
 view Verdict() {
+  if composer.is_full { <strong class="danger">"The tune is full. "</strong> }
   match composer.plan {
     :blank => "Write a few notes. The leg has room for {beats_on_leg} beats."
     :unreadable(mistake) => <strong class="danger">{explain(mistake)}</strong>

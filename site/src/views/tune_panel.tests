@@ -224,3 +224,27 @@ test "a tune of any length can be cut after it's shortened by hand" {
   if each(true, false) { tab.click("Cut the pegs") } else { tab.press("enter") }
   expect notes_on_leg(tab) == "D♯ C F"
 }
+
+test "typing stops at 300 characters too, and can't lengthen a longer tune" {
+  (length, after) = each((299, 300), (300, 300), (339, 339))
+  tab = open_saved(long_tune(length))
+  tab.press_in("Your tune", "end")
+  tab.press("c")
+  expect tab.value("Your tune").char_count() == after
+}
+
+test "a tune with no notes to show can be full too, until another tab changes it" {
+  tab = open_saved(each(".", "H").repeat(299))
+  tab.click("Rest")
+  expect says_full(tab) and tab.is_disabled("Undo")
+  tab.store(:unsent, "fiddle-tune", `"C"`)
+  expect not says_full(tab)
+}
+
+test "Undo doesn't bring back the message, and a refused press leaves Redo alone" {
+  tab = open_saved(long_tune(300))
+  for button in ["C", "Take back", "Undo"] { tab.click(button) }
+  expect not says_full(tab)
+  tab.click("C")
+  expect says_full(tab) and tab.is_enabled("Redo") and Speaker.hum.calls.size == 2
+}
