@@ -120,6 +120,12 @@ for (const [reports, frames] of [[125, 60], [65, 60], [60, 144]]) {
   });
 }
 
+test("a steady hand plays each pitch of the tune, after its first half second", async () => {
+  const tab = await openStudio(chromium);
+  await dragSteadily(tab, 1000, 75);
+  assert.deepEqual(notes(await heard(tab)).slice(-12), twinkle.slice(2));
+});
+
 test("a flick along the fullest row sounds all 2,000 pegs, and doesn't distort", async () => {
   const tab = await openStudio(chromium, comb(5_000));
   await (await takeHold(tab)).letGoAt(1050);

@@ -32,7 +32,11 @@ task forget_full_tune {
 
 pub fn append(word: Str) {
   longer = "{workshop.tune.trim()} {word}".trim()
-  if longer.char_count() > longest_tune { @full_tune = workshop.tune } else { workshop.write(longer) }
+  if longer.char_count() > longest_tune {
+    @full_tune = workshop.tune
+  } else {
+    workshop.write(longer)
+  }
 }
 
 pub fn add_note(pitch: Pitch) {
