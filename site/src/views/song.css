@@ -1,5 +1,9 @@
-.song { stroke-width: 7; stroke-linecap: round }
+.sky { --dot: 7px; stroke-linecap: round }
+.song { stroke-width: var(--dot) }
+.song-edge { stroke: #14393f; stroke-width: calc(1.7 * var(--dot)) }
 
+/* A phone shows less of the sky, so the song is squeezed to fit it. Its dots stay round. */
 @media (width < 700px) {
-  .song { translate: -234px 0 }
+  .sky { --dot: 0.95vw; translate: 241px 0; scale: 0.51 1 }
+  path { vector-effect: non-scaling-stroke }
 }

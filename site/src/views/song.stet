@@ -8,10 +8,16 @@ import ./leg { hue }
 const least_pause = 12_000
 
 pub view Song(clicks: [Heard], now: Int) {
-  <g class="song">
-    for color, dots in dots_by_hue(clicks, now) key (color else -1) {
-      <path d={dots} stroke="hsl({color else 45} 95% {if color is none { 92 } else { 74 }}%)"/>
-    }
+  paths = dots_by_hue(clicks, now)
+
+  <g class="sky">
+    // The song passes in front of the glass, where a dark edge sets it off from the pegs.
+    <path class="song-edge" d={paths.values().join("")}/>
+    <g class="song">
+      for color, dots in paths key (color else -1) {
+        <path d={dots} stroke="hsl({color else 45} 95% {if color is none { 92 } else { 74 }}%)"/>
+      }
+    </g>
   </g>
 }
 

@@ -92,13 +92,13 @@ pub view Stage() {
       on.pointercancel={player.let_go(event.id)}
     >
       <Meadow/>
-      <Song clicks={player.ear.recent} now={player.now}/>
       <Grasshopper stroke={F64(player.position) / F64(leg_length)}/>
       <g class="sliding" transform="translate({(600.0 - @slid).to_fixed(2)} 292)">
         <Leg row={workshop.row}/>
       </g>
       <Wing/>
       <Lens/>
+      <Song clicks={player.ear.recent} now={player.now}/>
     </svg>
     <div class="handle" style.left="{(1100.0 - @slid) / stage_width * 100.0}%">
       <Icon name={icons.chevrons_left}/>
