@@ -43,6 +43,36 @@ pub proof fn a_note_that_fits_can_be_heard(note: Note) {
   }
 }
 
+// One note's pegs, which stand `gap` apart.
+pub data Stretch { first: Place, last: Place, gap: Place }
+
+pub fn stretch_of(note: Note) -> Stretch {
+  require fits(note)
+  claim is_peg_of(note, result.first) and is_peg_of(note, result.last)
+  claim every place: Place { not is_peg_of(note, place) or result.first <= place <= result.last }
+  claim result.first < result.last and result.gap == gap_for(note.pitch)
+
+  (first, limit) = (beat_place(note.start) + breath, beat_place(note.end) - breath)
+  gap = gap_for(note.pitch)
+  Stretch { first, last: limit - (limit - first) % gap, gap }
+}
+
+// Whether two pegs stand where a cut note would end, and where a later one would begin. It doesn't
+// ask the written tune, which may have changed since the row was cut.
+pub fn is_breath(from: Place, to: Place) -> Bool {
+  // No gap that could be a note's is taken for one.
+  claim if result { to - from > 4 * gap_for(0) }
+
+  to - from >= 2 * breath
+    and (run_up - breath - from).floor_mod(beat_length) < gap_for(0)
+    and (to - run_up - breath).floor_mod(beat_length) == 0
+}
+
+pub proof fn notes_have_a_breath_between(note: Note, later: Note) {
+  require note.end <= later.start and fits(later)
+  claim is_breath(stretch_of(note).last, stretch_of(later).first)
+}
+
 // Whether a stroke makes these two clicks, on pegs that are 24 of a note's gaps apart. Every note
 // that fits has that many.
 spec fn spans(stroke: SteadyStroke, note: Note, clicks: (Click, Click)) -> Bool {

@@ -1,5 +1,6 @@
 // The leg lies still here, under a chart of how crowded its pegs are.
 import ../rules/chart { lane_of_gap, lane_pitches, lowest_lane, pitch_at }
+import ../rules/cutter { is_breath }
 import ../rules/pitch { spell }
 import ../rules/row { Row, leg_length }
 import ../state/hand { Aim }
@@ -113,13 +114,13 @@ pub view Bench(frame: Frame) {
   </svg>
 }
 
-// A dot for each gap between two pegs.
+// A dot for each gap between two pegs. A breath has none, since it would look like a wrong note.
 fn crowding(shown: Row, frame: Frame) -> Text {
   var dots = ""
   for i in 1..shown.pegs.size {
     (from, to) = (shown.pegs[i - 1], shown.pegs[i])
     x = frame.x_of((from + to) / 2)
-    if frame.left <= x <= frame.width {
+    if frame.left <= x <= frame.width and not is_breath(from, to) {
       dots.add("M{x.to_fixed(1)} {y_of(lane_of_gap(to - from)).to_fixed(1)}h0")
     }
   }

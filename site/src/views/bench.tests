@@ -32,6 +32,29 @@ test "drawing along a note's lane cuts that note, and the chart shows it there" 
     == [162.0, 118.0, 85.0]
 }
 
+// The dots that are below the lane of the lowest C.
+fn low_dots(tab: BrowserTab) -> Int { points(tab, ".crowding").count(dot => dot.1 > 162.0) }
+
+test "the chart leaves out a cut tune's breaths, even once the tune or some pegs have changed" {
+  tab = open_tab("/")
+  expect points(tab, ".crowding").size == 552 - 14 and low_dots(tab) == 0
+  tab.click("Cut a tune")
+  tab.type("Your tune", "B' . . C F# - - - - - - - - . E")
+  for button in ["Cut the pegs", "New tune", "Draw the pegs", "Rub out"] { tab.click(button) }
+  expect points(tab, ".crowding").size == pegs(tab).size - 4 and low_dots(tab) == 0
+
+  // A missing peg really is a wrong note.
+  tab.press_in(workbench, "space")
+  expect low_dots(tab) == 1
+}
+
+test "the chart shows the wide gaps of a row that wasn't cut" {
+  tab = open_tab("/")
+  (pattern, wide_gaps) = each(("Even", 99), ("Chirps", 19))
+  tab.click(pattern)
+  expect low_dots(tab) == wide_gaps
+}
+
 test "rubbing out takes one peg with a tap, and a stretch with a drag" {
   tab = leg_with_pegs([100.0, 108.0, 300.0, 400.0, 600.0])
   tab.click("Rub out")
