@@ -1,6 +1,8 @@
+import ./hands { Device, Tenth, Waypoint, clicks_along }
 import ./helpers { comb, row_of }
 
-type Tenth = Int where 0 <= it <= 10
+// A waver shows most on this row.
+fn fullest_row() -> Row { comb(5_000) }
 
 fn pauses(clicks: [Click]) -> List<Int> {
   List.filled_by(clicks.size - 1, i => clicks[i + 1].time - clicks[i].time)
@@ -77,52 +79,12 @@ test "a steady hand is level when its reports repeat a pixel" {
   expect pauses(clicks[50..]).all(pause => 7_999 <= pause <= 8_001)
 }
 
-type ReportRate = Int where 60 <= it <= 1000
-type FrameRate = Int where 60 <= it <= 144
-
-// The rates are for a second. The reports are out of step by `offset` tenths of one.
-data Device { reports: ReportRate, frames: FrameRate, offset: Tenth }
-
-// Where a hand is at some millisecond, which may be past an end of the leg.
-data Waypoint { time: F64, place: F64 }
-
-// The hand moves evenly from each waypoint to the next.
-fn place_at(path: [Waypoint], time: F64) -> Int {
-  next = path.find_where(point => point.time > time) else path.size - 1
-  (from, to) = (path[next - 1], path[next])
-  share = (time - from.time) / (to.time - from.time)
-  (from.place + share * (to.place - from.place)).round().to_int_clamped()
-}
-
-// Scrapes the fullest row, where a waver shows most. Each frame brings the reports that have been
-// made since the last one.
-fn clicks_along(path: [Waypoint], device: Device) -> List<Click> {
-  row = comb(5_000)
-  (period, end) = (1000.0 / F64(device.reports), path[path.size - 1].time)
-  var bow = Bow(place_at(path, 0.0)), clicks = List<Click>()
-  var time = period * F64(device.offset) / 10.0, now = 0.0
-  while now < end + 200.0 {
-    now += 1000.0 / F64(device.frames)
-    while time <= min(now, end) {
-      bow.pull(Report {
-        place: place_at(path, time),
-        time: (time * 1000.0).round().to_int_clamped(),
-      })
-
-      time += period
-    }
-
-    clicks.append(bow.follow(row, now.to_int_clamped() - bow.time / 1000))
-  }
-
-  clicks
-}
-
 // Judges the last stretch of a path, from half a second into it until the leg has caught up.
 fn expect_level_stroke(path: [Waypoint], device: Device) {
   (from, to) = (path[path.size - 2], path[path.size - 1])
   speed = (to.place - from.place) / (to.time - from.time)
-  clicks = clicks_along(path, device).filter(click => F64(click.time) / 1000.0 >= from.time + 500.0)
+  clicks = clicks_along(fullest_row(), path, device)
+    .filter(click => F64(click.time) / 1000.0 >= from.time + 500.0)
   expect clicks.size >= 2
   for pause in pauses(clicks) {
     cents = 1200.0 * (F64(pause) / 1000.0 / (5_000.0 / speed.abs())).log2()
@@ -206,7 +168,8 @@ test "a hand that speeds up or slows down is heard to slide" (device: Device, is
   }
 
   // Each click has the pitch that the hand's speed gave from 0 to 0.16 of a second before it.
-  clicks = clicks_along(path, device).filter(click => 500_000 <= click.time <= 1_500_000)
+  clicks =
+    clicks_along(fullest_row(), path, device).filter(click => 500_000 <= click.time <= 1_500_000)
   for i, pause in pauses(clicks) {
     stroked_at = (2_000.0 / F64(pause)).log2() / octaves
     expect 0.0 <= F64(clicks[i].time) / 1_000_000.0 - stroked_at <= 0.16
