@@ -5,7 +5,9 @@ import ./rules/bow { Bow }
 import ./speaker { Speaker, WebAudio }
 import ./state/hand
 import ./state/player
+import ./state/practice
 import ./state/workshop { Step }
+import ./views/coach { Coach }
 import ./views/peg_panel { PegPanel }
 import ./views/readout { Readout }
 import ./views/stage { Stage }
@@ -19,7 +21,10 @@ with Speaker = WebAudio {}
 claim never uses Speaker.play except [player.advance]
 claim never uses Bow.follow except [player.advance]
 claim never uses Bow.glide except [player.advance]
-claim never uses Bow.lift except [player.rewind, player.play_or_stop]
+claim never uses Bow.lift except [player.rewind, player.play_or_stop, player.lift_for_run_up]
+
+// A try is marked only by clicks that were played.
+claim never uses practice.hear except [player.advance]
 
 const commands = [
   shortcuts.Command { id: Step.undo, label: "Undo", keys: "mod+z" },
@@ -42,6 +47,7 @@ view Page() {
     <section class="fiddle" aria-label="Play">
       <Stage/>
       <div class="console dark"><Readout/><Transport/></div>
+      <Coach/>
     </section>
     if player.audio is :missing {
       <p class="alert warning" role="alert">

@@ -1,5 +1,5 @@
 // What the page tests do to the page, and how they read it back.
-import test_tabs { BrowserTab, css, wait }
+import test_tabs { BrowserTab, css, open_tab, wait }
 import ./rules/voice { Passage }
 import ./speaker { Speaker }
 
@@ -12,6 +12,32 @@ pub fn scrape(tab: BrowserTab, xs: [F64]) {
   for x in xs[1..] { tab.point_at(stage, x, 330.0) }
   tab.pointer_up()
   wait(1s)
+}
+
+// Presses the leg where the handle is after Practice.
+pub fn take_hold(tab: BrowserTab) {
+  tab.point_at(stage, 1100.0, 330.0)
+  tab.pointer_down()
+}
+
+// Moves that hand evenly between two places, which are in pixels to the left of where it took hold.
+// `speed` is in pixels a second. The reports are few, since each one takes the test a while.
+pub fn stroke(tab: BrowserTab, from: Int, to: Int, speed: Int = 250) {
+  milliseconds = (to - from).abs() * 1000 / speed
+  reports = milliseconds.ceil_div(40)
+  for report in 1..=reports {
+    wait(Duration.from_ms(milliseconds / reports))
+    tab.point_at(stage, F64(1100 - from) - F64((to - from) * report) / F64(reports), 330.0)
+  }
+}
+
+// Opens the page with this tune written and cut.
+pub fn tab_with_tune(written: Str) -> BrowserTab {
+  tab = open_tab("/")
+  tab.click("Cut a tune")
+  tab.type("Your tune", written)
+  tab.click("Cut the pegs")
+  tab
 }
 
 // How far the leg has slid, from 0 to 1000.

@@ -17,7 +17,7 @@ pub type Reason =
   | went_backward
   | played_for_her
   | other_pointer
-  | held_too_soon
+  | too_soon
   | started_over
   | work_changed
   | too_quick

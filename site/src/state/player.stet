@@ -6,6 +6,7 @@ import ../rules/row { Place, Row, leg_length }
 import ../rules/smoothing { Report }
 import ../rules/voice { Passage }
 import ../speaker { Speaker }
+import ./practice
 import ./workshop
 
 pub type Audio = asleep | awake | missing
@@ -41,11 +42,13 @@ pub live playing: Direction? = if @stroke is :by_button(direction) { direction }
 // How many semitones faster than concert pitch that stroke is.
 pub var pace = 0
 
-live glide_speed =
+pub live glide_speed =
   (F64(steady_speed) * (F64(@pace) / 12.0).exp2()).round().to_int_clamped(1, leg_length)
 
 pub live position = @bow.route.position
+pub live has_caught_up = @bow.route.is_done()
 pub live now = @bow.time
+pub live is_keeping_time = @glide is not none or not @has_caught_up or not @ear.recent.is_empty()
 pub live sound = @ear.sound(@now)
 
 // The leg waits this far short of its first peg, where that shows in the magnifying glass.
@@ -66,13 +69,19 @@ pub fn take_hold(pointer: Int, client_x: F64) {
   wake()
   @bow.take_hold()
   @stroke = :by_hand(Grip { pointer, client_x, place: @bow.route.end() })
+  practice.notice(:took_hold(pointer))
 }
 
-pub fn pull(report: Report) { @bow.pull(report) }
+pub fn pull(report: Report) {
+  @bow.pull(report)
+  practice.notice(:pulled(@bow.route.end()))
+}
 
 pub fn let_go(pointer: Int) {
   wake()
-  if @grip?.pointer == pointer { @stroke = :resting }
+  if @grip?.pointer != pointer { return }
+  @stroke = :resting
+  practice.notice(:let_go(@bow.route.end()))
 }
 
 pub fn set_pace(semitones: Int) { @pace = semitones }
@@ -80,6 +89,7 @@ pub fn set_pace(semitones: Int) { @pace = semitones }
 pub fn hold_key(direction: Direction) {
   wake()
   @stroke = :by_key(direction)
+  practice.notice(:began_gliding)
 }
 
 pub fn release_key(direction: Direction) {
@@ -89,6 +99,18 @@ pub fn release_key(direction: Direction) {
 pub fn rewind() {
   @stroke = :resting
   @bow.lift(start_of(workshop.row))
+  practice.notice(:lifted)
+}
+
+// The leg still makes the clicks that it owes.
+pub fn end_stroke() {
+  wake()
+  @stroke = :resting
+}
+
+pub fn lift_for_run_up() {
+  if not @has_caught_up { panic("a lift would drop the clicks that are owed") }
+  @bow.lift(0)
 }
 
 // Plays on from where the leg is, or from the other end if there's nothing left to play.
@@ -102,6 +124,7 @@ pub action play_or_stop(direction: Direction) {
 
   wake()
   @stroke = :by_button(direction)
+  practice.notice(:began_gliding)
 
   // Lifting the leg any sooner would lose the clicks that it still owes the hand.
   await until @bow.route.is_done()
@@ -111,7 +134,7 @@ pub action play_or_stop(direction: Direction) {
 }
 
 task keep_time {
-  run while @glide is not none or not @bow.route.is_done() or not @ear.recent.is_empty()
+  run while @is_keeping_time
 
   var last_frame = (await Window.next_frame()).floor()
   loop {
@@ -125,9 +148,11 @@ task keep_time {
 
 fn advance(milliseconds: Size) {
   before = @bow.time
-  clicks = @ear.hear(move_leg(milliseconds))
+  made = move_leg(milliseconds)
+  clicks = @ear.hear(made)
   if not clicks.is_empty() {
     Speaker.play(Passage { start: before, end: @bow.time, clicks })
+    practice.hear(made)
   }
 
   @ear.forget(@bow.time)

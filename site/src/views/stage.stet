@@ -1,10 +1,12 @@
 // Where the leg is scraped. The wing stays in the middle, and the leg slides under it.
 import browser
 import icons { Icon }
-import ../rules/row { leg_length }
+import ../rules/row { Place, leg_length }
 import ../rules/smoothing { Report }
 import ../state/player { Direction }
+import ../state/practice
 import ../state/workshop
+import ./firefly { Firefly }
 import ./grasshopper { Grasshopper }
 import ./leg { Leg, nanometers_a_unit, units }
 import ./lens { Lens }
@@ -64,6 +66,9 @@ fn press_key(event: KeyEvent) {
   player.hold_key(direction)
 }
 
+// How far across the stage the handle is, in percent, once the leg has slid this far.
+fn handle_at(place: Place) -> F64 { (1100.0 - units(place)) / stage_width * 100.0 }
+
 pub view Stage() {
   live slid = units(player.position)
 
@@ -100,11 +105,14 @@ pub view Stage() {
       <Lens/>
       <Song clicks={player.ear.recent} now={player.now}/>
     </svg>
-    <div class="handle" style.left="{(1100.0 - @slid) / stage_width * 100.0}%">
+    <div class="handle" style.left="{handle_at(player.position)}%">
       <Icon name={icons.chevrons_left}/>
       "Drag"
       <Icon name={icons.chevrons_right}/>
     </div>
+    if practice.phase is :trying(_) {
+      <div class="guide" style.left="{handle_at(practice.flown)}%"><Firefly/></div>
+    }
     // A touch screen allows no sound until a finger has lifted, so a first drag would be silent.
     if player.audio is :asleep {
       <button class="plain wake" on.click={player.wake()}>

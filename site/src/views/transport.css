@@ -8,7 +8,13 @@ button:hover { background: #ffffff1a }
 .pace { display: flex; flex: 1 1 15rem; align-items: center; gap: 8px; padding-inline: 8px; color: var(--ivory); font-size: 1.3rem }
 .pace input { flex: 1; min-width: 11rem }
 
-@media (width < 1000px) {
+@media (width < 1200px) {
   .transport { flex-basis: 100% }
   button { flex: 1 }
+}
+
+@media (width < 700px) {
+  .transport { column-gap: 6px }
+  button { min-width: 0; gap: 4px; padding-inline: 0; font-size: 0.85rem }
+  .pace { flex-basis: 100% }
 }

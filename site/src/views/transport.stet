@@ -1,11 +1,13 @@
-// Buttons that have the grasshopper make a steady stroke by itself.
+// Buttons that have the grasshopper make a steady stroke by itself, or help her to make one.
 import icons { Icon }
 import ../state/player { Direction }
+import ../state/practice
 
 pub view Transport() {
   <div class="transport">
     <PlayButton direction={:backward} label="Backward"/>
     <PlayButton direction={:forward} label="Play"/>
+    <button class="practice" on.click={practice.begin()}><Icon name={icons.sparkles}/>"Practice"</button>
     <div class="pace">
       <Icon name={icons.snail}/>
       <input

@@ -1,0 +1,19 @@
+// The guide that she follows in a try. It's drawn heading left.
+
+pub view Firefly() {
+  <svg class="firefly" viewBox="-32 -32 64 64" role="img" aria-label="A firefly">
+    <radialGradient id="glow">
+      <stop offset="0.2" stop-color="#fbff9c"/>
+      <stop offset="1" stop-color="#fbff9c" stop-opacity="0"/>
+    </radialGradient>
+    <circle cx="8" cy="3" r="24" fill="url(#glow)"/>
+    <path class="feelers" d="M-16-3q-2-8-9-9M-18-1q-5-4-10-2"/>
+    <g class="outlined">
+      <ellipse cx="8" cy="3" rx="11" ry="7.5" fill="#fdff6b"/>
+      <ellipse cx="-5" cy="1" rx="7" ry="6" fill="#d9603f"/>
+      <circle cx="-14" cy="1" r="5" fill="#4b3a1c"/>
+      <path d="M-5-4q0-18 10-16q4 8-10 16q12-14 20-8q-2 9-20 8Z" fill="#e6f4f1dd"/>
+    </g>
+    <circle cx="-15.5" r="1.6" fill="white"/>
+  </svg>
+}
