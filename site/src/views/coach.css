@@ -1,6 +1,25 @@
 /* It has one height whatever it says. Otherwise the bench would jump under a hand that had begun to
    draw, since that clears the result. */
-.coach { display: flex; align-items: center; gap: 4px 20px; height: 68px; padding: 0 22px; border-top: 1px solid #ffffff1f; background: none; color: var(--ivory) }
-#outcome { display: flex; flex: 1; align-items: center; gap: 4px 20px; min-width: 0 }
+.coach {
+  display: grid;
+  grid-template: "outcome marks best" / auto minmax(0, 1fr) auto;
+  align-content: center;
+  align-items: center;
+  gap: 5px 20px;
+  min-height: 80px;
+  padding: 0 22px;
+  border-top: 1px solid #ffffff1f;
+  background: none;
+  color: var(--ivory);
+  line-height: 1.3;
+}
+
+#outcome { display: grid; grid-area: outcome; gap: 2px 8px }
+#tally { font-weight: 700 }
 p { margin: 0 }
 .aside { color: #b5ccc0 }
+
+@media (width < 1200px) {
+  .coach { grid-template: "outcome" "marks" "best" / minmax(0, 1fr); min-height: 140px; padding: 0 12px; text-align: center }
+  #outcome { display: flex; align-items: center; justify-content: center; font-size: 0.9rem }
+}

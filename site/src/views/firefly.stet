@@ -6,7 +6,9 @@ pub view Firefly() {
       <stop offset="0.2" stop-color="#fbff9c"/>
       <stop offset="1" stop-color="#fbff9c" stop-opacity="0"/>
     </radialGradient>
-    <circle cx="8" cy="3" r="24" fill="url(#glow)"/>
+    // It carries some night with it, or its glow would be lost on the pale leg.
+    <circle class="night" r="29"/>
+    <circle cx="8" cy="3" r="20" fill="url(#glow)"/>
     <path class="feelers" d="M-16-3q-2-8-9-9M-18-1q-5-4-10-2"/>
     <g class="outlined">
       <ellipse cx="8" cy="3" rx="11" ry="7.5" fill="#fdff6b"/>

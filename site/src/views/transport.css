@@ -15,6 +15,6 @@ button:hover { background: #ffffff1a }
 
 @media (width < 700px) {
   .transport { column-gap: 6px }
-  button { min-width: 0; gap: 4px; padding-inline: 0; font-size: 0.85rem }
+  button { min-width: 0; gap: 4px; padding-inline: 0; font-size: min(3.7vw, 1rem) }
   .pace { flex-basis: 100% }
 }
