@@ -1,6 +1,7 @@
 import icons { Icon }
 import widgets/shortcuts
 import widgets/tabs
+import ./rules/bests { Bests }
 import ./rules/bow { Bow }
 import ./speaker { Speaker, WebAudio }
 import ./state/hand
@@ -23,8 +24,9 @@ claim never uses Bow.follow except [player.advance]
 claim never uses Bow.glide except [player.advance]
 claim never uses Bow.lift except [player.rewind, player.play_or_stop, player.lift_for_run_up]
 
-// A try is marked only by clicks that were played.
+// Marks and bests come only from clicks that were played.
 claim never uses practice.hear except [player.advance]
+claim never uses Bests.record except [practice.hear]
 
 const commands = [
   shortcuts.Command { id: Step.undo, label: "Undo", keys: "mod+z" },

@@ -1,5 +1,6 @@
 // Cuts a row of pegs for a tune. Every beat gets the same length of leg, so a steady stroke keeps
 // the tune's rhythm as well as its intervals.
+import json { Json }
 import ./bow { Click, SteadyStroke, time_follows_gap }
 import ./pitch { gap_for, steady_speed }
 import ./row { Place, Row, least_gap, leg_length }
@@ -45,6 +46,8 @@ pub proof fn a_note_that_fits_can_be_heard(note: Note) {
 
 // One note's pegs, which stand `gap` apart.
 pub data Stretch { first: Place, last: Place, gap: Place }
+
+pub Stretch is Json
 
 pub fn stretch_of(note: Note) -> Stretch {
   require fits(note)

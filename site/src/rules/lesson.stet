@@ -1,6 +1,6 @@
 // A tune that can be practiced: the row that it cuts, and those of its notes that are on the leg.
 import ./bow { Click }
-import ./cutter { cut, fits, stretch_of }
+import ./cutter { Stretch, cut, fits, stretch_of }
 import ./marks { Mark, Score, Speed, judge }
 import ./row { Place, Row }
 import ./tune { Note, Tune }
@@ -19,6 +19,8 @@ pub fn lesson_for(tune: Tune) -> Lesson? {
   if notes.size < fewest_notes { return none }
   Lesson { row: cut(tune).row, notes }
 }
+
+pub fn Lesson.stretches(self) -> List<Stretch> { @notes.map(note => stretch_of(note)) }
 
 pub data MarkedNote { name: Text, mark: Mark }
 

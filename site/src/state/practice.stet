@@ -1,7 +1,10 @@
 // The try that's under way, or how the last one ended. Once it has lifted the leg, it only watches.
+import storage
 import ../rules/attempt { Attempt, Ending, Happening }
+import ../rules/bests { Best, Bests }
 import ../rules/bow { Click }
-import ../rules/lesson { Lesson, lesson_for }
+import ../rules/lesson { Lesson, lesson_for, score_of }
+import ../rules/marks { Score }
 import ../rules/row { Place, leg_length }
 import ./composer
 import ./player
@@ -14,6 +17,11 @@ pub var phase = Phase.idle
 live written: Lesson? = if composer.plan is :ready(tune, _) { lesson_for(tune) } else { none }
 live on_leg: Lesson? = if @written?.row == workshop.row { @written } else { none }
 pub live has_enough_notes = @written is not none
+
+// These have a slot of their own, so that Undo can't reach them, and damage to them costs no work.
+live bests = storage.slot("fiddle-bests", Bests(), area: :unsent)
+
+pub live best: Score? = if @on_leg is some(lesson) { @bests.value.score_on(lesson.stretches()) } else { none }
 
 // How far the firefly has flown.
 pub var flown: Place = 0
@@ -51,6 +59,11 @@ pub fn notice(happening: Happening) {
 pub fn hear(clicks: [Click]) {
   timed = clicks.map(click => Click { ..click, time: click.time + @missed })
   if edit @phase is :trying(attempt) and attempt.hear(timed) is some(ending) {
+    if ending is :marked(notes) {
+      earned = Best { row: attempt.lesson.stretches(), steady: score_of(notes).steady }
+      @bests.change(it => it.record(earned))
+    }
+
     @phase = :over(ending)
   }
 }

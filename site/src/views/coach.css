@@ -15,6 +15,7 @@
 }
 
 #outcome { display: grid; grid-area: outcome; gap: 2px 8px }
+#best { display: flex; grid-area: best; align-items: center; justify-content: center; gap: 6px; font-size: 0.85rem; white-space: nowrap }
 #tally { font-weight: 700 }
 p { margin: 0 }
 .aside { color: #b5ccc0 }

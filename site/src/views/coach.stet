@@ -28,6 +28,11 @@ pub view Coach() {
       }
     </div>
     if practice.phase is :over(:marked(notes)) { <Marks notes={notes}/> }
+    if practice.best is some(best) {
+      <p id="best" class="aside">
+        "Your best " <Stars score={best}/> " {best.steady} of {best.notes}"
+      </p>
+    }
   </div>
 }
 

@@ -78,3 +78,67 @@ test "the longest result fits just under the stage, and moves neither it nor the
     expect list.y + list.height - (picture.y + picture.height) < 270.0
   }
 }
+
+test "her best belongs to the pegs, and outlasts a worse try, Undo and a reload" {
+  set_time_limit(120s)
+  tab = tab_with_tune("C D E F")
+  expect not tab.is_visible(css("#best"))
+  practice_at(tab, [500, 500, 1000, 1000])
+  expect stars_and_count(tab, "#best") == "2 stars: Your best 2 of 4"
+  practice_at(tab, [500, 500, 500, 500])
+  practice_at(tab, [500, 500, 1000, 1000])
+  expect stars_and_count(tab, "#outcome") == "2 stars: 2 of 4 notes were steady"
+  for change in ["Little lamb", "A"] {
+    tab.click(change)
+    expect not tab.is_visible(css("#best"))
+    tab.click("Undo")
+    expect stars_and_count(tab, "#best") == "3 stars: Your best 4 of 4"
+  }
+
+  tab.type("Your tune", "c d e f")
+  tab.reload()
+  expect stars_and_count(tab, "#best") == "3 stars: Your best 4 of 4"
+}
+
+// Her best on four Cs, as it's saved.
+fn saved_best(steady: Int) -> Text {
+  stretches = [0, 1, 2, 3].map(beat => {
+    first = 405_000 + 580_000 * beat
+    "\{\"first\":{first},\"last\":{first + 25 * 19_111},\"gap\":19111}"
+  })
+
+  "\{\"rows\":[\{\"row\":[{stretches.join(",")}],\"steady\":{steady}}]}"
+}
+
+test "a best from another tab doesn't end a try or clear Undo, and a worse try doesn't erase it" {
+  set_time_limit(120s)
+  tab = tab_with_tune("C C C C")
+  tab.click("Practice")
+  take_hold(tab)
+  stroke(tab, 0, 152, speed: 500)
+  tab.store(:unsent, "fiddle-bests", saved_best(3), is_heard: each(true, false))
+  stroke(tab, 152, 268, speed: 1000)
+  wait(200ms)
+  expect text_of(tab, "#tally") == "2 of 4 notes were steady" and tab.is_enabled("Undo")
+  expect text_of(tab, "#best") == "Your best 3 of 4"
+}
+
+test "bests that can't be read are set aside, and she keeps her row and tune" {
+  set_time_limit(120s)
+  tab = tab_with_tune("C C C C")
+  damaged = each("chirp", saved_best(5))
+  tab.store(:unsent, "fiddle-bests", damaged)
+  tab.reload()
+  expect not tab.is_visible(css("#best"))
+  practice_at(tab, [500, 500, 500, 500])
+  expect tab.stored(:unsent, "fiddle-bests") == saved_best(4)
+  expect tab.stored(:unsent, "fiddle-bests.unread") == damaged
+}
+
+test "a try is still marked when nothing can be saved" {
+  set_time_limit(120s)
+  tab = tab_with_tune("C C C C")
+  tab.set_storage_full(true)
+  practice_at(tab, [500, 500, 500, 500])
+  expect text_of(tab, "#tally") == "4 of 4 notes were steady" and played().size == 104
+}
