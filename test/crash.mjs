@@ -4,6 +4,7 @@ import assert from "node:assert/strict";
 import { test } from "node:test";
 import { setTimeout as sleep } from "node:timers/promises";
 import { startChromium } from "./chromium.mjs";
+import { takeHold } from "./hand.mjs";
 
 // This runs inside the page, and counts what it's waiting on the disk for.
 function watchDisk() {
@@ -27,7 +28,7 @@ async function settle(tab) {
   while (await tab.run(() => diskJobs > 0));
 }
 
-test("the pegs and the tune outlast a browser that's killed", async (t) => {
+test("the pegs, the tune and her best outlast a browser that's killed", async (t) => {
   const chromium = await startChromium();
   t.after(() => chromium.close());
   const openTunePanel = async () => {
@@ -39,10 +40,18 @@ test("the pegs and the tune outlast a browser that's killed", async (t) => {
 
   const before = await openTunePanel();
   await before.click("[role=tabpanel] button.small:nth-of-type(4)");
+  await before.click(".practice");
+  const hand = await takeHold(before);
+  for (let place = 10; place <= 1000; place += 10) {
+    await hand.report([{ place, time: performance.now() }]);
+    await before.text("#outcome");
+  }
   await settle(before);
+  const best = await before.text("#best");
   await chromium.crash();
 
   const after = await openTunePanel();
   assert.equal(await after.text(".notes"), "EEFGGFEDCCDEEDD");
   assert.match(await after.text("#verdict"), /^It’s on the leg/);
+  assert.equal(await after.text("#best"), best);
 });

@@ -4,6 +4,7 @@
 import assert from "node:assert/strict";
 import { after, before, test } from "node:test";
 import { startChromium } from "./chromium.mjs";
+import { cutTune, slid, takeHold } from "./hand.mjs";
 import { findClicks, holdCard, openStudio, record, wait } from "./studio.mjs";
 
 let chromium, oneClick;
@@ -35,36 +36,6 @@ function notes(times) {
   return runs.map((run) => Math.round((1000 * (run.length - 1)) / (run.at(-1) - run[0])));
 }
 
-// Presses near the stage's right edge. Places are in thousandths of the leg, to the left of there.
-async function takeHold(tab) {
-  const stage = await tab.box("#stage");
-  const xOf = (place) => stage.x + ((1100 - place) * stage.width) / 1200;
-  const y = stage.y + stage.height / 2;
-  await tab.mouse("mousePressed", xOf(0), y);
-
-  // Chromium joins real moves only when they beat a frame, so this makes the joined event itself.
-  const report = (reports) =>
-    tab.run((moves, clientY) => {
-      const eventFor = ({ clientX, time }, coalescedEvents) => {
-        const init = { clientX, clientY, pointerId: 1, buttons: 1, bubbles: true, coalescedEvents };
-        const event = new PointerEvent("pointermove", init);
-        return Object.defineProperty(event, "timeStamp", { value: time });
-      };
-      const joined = eventFor(moves.at(-1), moves.map((move) => eventFor(move)));
-      document.querySelector("#stage").dispatchEvent(joined);
-    }, reports.map(({ place, time }) => ({ clientX: xOf(place), time })), y);
-
-  return {
-    report,
-    moveWithinOneFrame: (places) => report(places.map((place) => ({ place, time: 0 }))),
-    letGoAt: (place) => tab.mouse("mouseReleased", xOf(place), y),
-  };
-}
-
-// How far the leg has slid, in thousandths of its length.
-const slid = (tab) =>
-  tab.run(() => 600 - document.querySelector(".sliding").transform.baseVal[0].matrix.e);
-
 // Drags at Play's usual speed for 3.5 seconds, and gives the furthest that the leg was behind.
 async function dragSteadily(tab, reportsASecond, framesASecond) {
   const [speed, period, frame] = [0.25, 1000 / reportsASecond, 1000 / framesASecond];
@@ -79,16 +50,6 @@ async function dragSteadily(tab, reportsASecond, framesASecond) {
     await wait(tab, frame, [frame]);
   }
   return behind;
-}
-
-async function cutTune(tab, text) {
-  await tab.click("[role=tab]:last-of-type");
-  await wait(tab, 50);
-  await tab.click(".writing input");
-  await tab.run(() => document.activeElement.select());
-  await tab.send("Input.insertText", { text });
-  await tab.click(".writing button");
-  await wait(tab, 50);
 }
 
 test("one peg makes one short sound, which is loud enough to hear", () => {
