@@ -6,7 +6,7 @@
   align-content: center;
   align-items: center;
   gap: 5px 20px;
-  min-height: 80px;
+  min-height: 84px;
   padding: 0 22px;
   border-top: 1px solid #ffffff1f;
   background: none;
@@ -21,6 +21,6 @@ p { margin: 0 }
 .aside { color: #b5ccc0 }
 
 @media (width < 1200px) {
-  .coach { grid-template: "outcome" "marks" "best" / minmax(0, 1fr); min-height: 140px; padding: 0 12px; text-align: center }
+  .coach { grid-template: "outcome" "marks" "best" / minmax(0, 1fr); min-height: 152px; padding: 0 12px; text-align: center }
   #outcome { display: flex; align-items: center; justify-content: center; font-size: 0.9rem }
 }
