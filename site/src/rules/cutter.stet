@@ -52,7 +52,10 @@ pub Stretch is Json
 pub fn stretch_of(note: Note) -> Stretch {
   require fits(note)
   claim is_peg_of(note, result.first) and is_peg_of(note, result.last)
-  claim every place: Place { not is_peg_of(note, place) or result.first <= place <= result.last }
+  claim every place: Place {
+    not is_peg_of(note, place) or result.first <= place <= result.last
+  }
+
   claim result.first < result.last and result.gap == gap_for(note.pitch)
 
   (first, limit) = (beat_place(note.start) + breath, beat_place(note.end) - breath)

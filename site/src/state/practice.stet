@@ -21,7 +21,11 @@ pub live has_enough_notes = @written is not none
 // These have a slot of their own, so that Undo can't reach them, and damage to them costs no work.
 live bests = storage.slot("fiddle-bests", Bests(), area: :unsent)
 
-pub live best: Score? = if @on_leg is some(lesson) { @bests.value.score_on(lesson.stretches()) } else { none }
+pub live best: Score? = if @on_leg is some(lesson) {
+  @bests.value.score_on(lesson.stretches())
+} else {
+  none
+}
 
 // How far the firefly has flown.
 pub var flown: Place = 0

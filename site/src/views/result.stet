@@ -5,7 +5,9 @@ import ../rules/marks { Mark, Score }
 
 pub view Stars(score: Score) {
   <span class="stars" role="img" aria-label={score.stars().with_noun("star", "stars")}>
-    for star in 1..=3 { <Icon name={icons.star} class.earned={star <= score.stars()}/> }
+    for star in 1..=3 {
+      <Icon name={icons.star} class.earned={star <= score.stars()}/>
+    }
   </span>
 }
 

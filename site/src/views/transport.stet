@@ -7,7 +7,9 @@ pub view Transport() {
   <div class="transport">
     <PlayButton direction={:backward} label="Backward"/>
     <PlayButton direction={:forward} label="Play"/>
-    <button class="practice" on.click={practice.begin()}><Icon name={icons.sparkles}/>"Practice"</button>
+    <button class="practice" on.click={practice.begin()}>
+      <Icon name={icons.sparkles}/>"Practice"
+    </button>
     <div class="pace">
       <Icon name={icons.snail}/>
       <input
