@@ -62,6 +62,19 @@ test "the firefly flies at the slider's speed as far as the handle can go, whate
   expect flight(tab).is_near(0.0, 0.5) and played().is_empty() and slid(tab) == 0
 }
 
+test "the firefly flies just above the pegs, and so clear of their names, at any width" {
+  set_time_limit(120s)
+  tab = open_tab("/")
+  tab.click("Practice")
+  for width in [340, 390, 699, 700, 1280] {
+    tab.resize(width, 1000)
+    (box, pegs) = (tab.bounding_box(firefly), tab.bounding_box(css("#stage .pegs")))
+    expect 0.0 <= pegs.y - (box.y + box.height) < 10.0
+    names = tab.bounding_boxes(css("#stage .note-name"))
+    expect names.size == 14 and names.all(name => name.y > box.y + box.height)
+  }
+}
+
 test "Practice only says what she needs, unless the row is a cut tune of four notes" {
   (tune, buttons, need) = each(
     ("C D E", ["Cut a tune", "Cut the pegs"], "at least 4 notes"),
