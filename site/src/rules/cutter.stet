@@ -28,7 +28,7 @@ pub fn fits(note: Note) -> Bool {
 fn beat_place(beat: Int) -> Int { run_up + beat * beat_length }
 
 // Whether a place is in a note's own stretch of the leg, and a whole number of its gaps along it.
-spec fn is_peg_of(note: Note, place: Int) -> Bool {
+pub spec fn is_peg_of(note: Note, place: Int) -> Bool {
   first = run_up + note.start * beat_length + breath
   limit = run_up + note.end * beat_length - breath
   first <= place <= limit and (place - first) % gap_for(note.pitch) == 0
