@@ -22,7 +22,13 @@ with Speaker = WebAudio {}
 claim never uses Speaker.play except [player.advance]
 claim never uses Bow.follow except [player.advance]
 claim never uses Bow.glide except [player.advance]
-claim never uses Bow.lift except [player.rewind, player.play_or_stop, player.lift_for_run_up]
+
+claim never uses Bow.lift except [
+  player.rewind,
+  player.play_or_stop,
+  player.play_solo,
+  player.lift_for_run_up,
+]
 
 // Marks and bests come only from clicks that were played.
 claim never uses practice.hear except [player.advance]

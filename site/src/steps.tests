@@ -41,10 +41,12 @@ pub fn tab_with_tune(written: Str) -> BrowserTab {
 }
 
 // How far the leg has slid, from 0 to 1000.
-pub fn slid(tab: BrowserTab) -> Int {
+pub fn slid(tab: BrowserTab) -> Int { slid_exactly(tab).round().to_int_clamped() }
+
+pub fn slid_exactly(tab: BrowserTab) -> F64 {
   transform = tab.attribute(css(".sliding"), "transform") else panic("the leg has no place")
   x = transform.replace("translate(", "").cut(' ').0.to_float() else panic("not a number")
-  (600.0 - x).round().to_int_clamped()
+  600.0 - x
 }
 
 pub data Listener { has_sound: Bool = true }
@@ -58,6 +60,13 @@ pub Listener is Speaker {
 // The time of each click that has been sent to the speaker, in microseconds.
 pub fn played() -> List<Int> {
   Speaker.play.calls.flat_map(call => call.args.passage.clicks.map(click => click.time))
+}
+
+// How many clicks a second there have been, leaving out so many at the start.
+pub fn rate_after(skipped: Int) -> Int {
+  times = played()
+  seconds = F64(times[times.size - 1] - times[skipped]) / 1_000_000.0
+  (F64(times.size - 1 - skipped) / seconds).round().to_int_clamped()
 }
 
 pub fn text_of(tab: BrowserTab, selector: Str) -> Text { tab.texts(css(selector)).join(" ") }

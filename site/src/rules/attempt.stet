@@ -9,6 +9,7 @@ pub type Happening =
   | pulled(hand: Place)
   | let_go(hand: Place)
   | began_gliding
+  | pressed_note(hand: Place)
   | lifted
 
 // Why a try got no marks.
@@ -40,6 +41,11 @@ pub fn Attempt.new(take lesson: Lesson) -> Attempt {
 
 // Returns a reason if that ends the try.
 pub fn Attempt.notice(edit self, happening: Happening) -> Reason? {
+  // A pressed note can't play a peg for her, or move the leg and leave her to finish.
+  claim if happening is :pressed_note(hand) {
+    (result is none) == every peg in old @lesson.row.pegs { peg <= hand }
+  }
+
   match happening {
     :took_hold(pointer) => {
       if @pointer is some(own) and own != pointer { return :other_pointer }
@@ -50,6 +56,8 @@ pub fn Attempt.notice(edit self, happening: Happening) -> Reason? {
     :let_go(_) if not @has_moved => @pointer = none
     :let_go(hand) => if @lesson.row.pegs.any(peg => hand < peg) { return :let_go_early }
     :began_gliding => return :played_for_her
+    // A note waits for the clicks that her hand is owed, and those may finish the try.
+    :pressed_note(hand) => if @lesson.row.pegs.any(peg => hand < peg) { return :played_for_her }
     :lifted => return :started_over
   }
 

@@ -82,6 +82,13 @@ test "letting go ends a try once she has moved the leg, unless her hand has reac
   expect reason_after([:took_hold(1), :pulled(last), :let_go(last), :took_hold(1)]) is none
 }
 
+test "pressing a note ends a try, unless her hand has reached the last peg" {
+  last = 9_576_105
+  expect reason_after([:pressed_note(0)]) == :played_for_her
+  expect reason_after([:took_hold(1), :pulled(last), :pressed_note(last - 1)]) == :played_for_her
+  expect reason_after([:took_hold(1), :pulled(last), :pressed_note(last)]) is none
+}
+
 test "another pointer ends a try, unless the first only tapped" {
   expect reason_after([:took_hold(1), :let_go(0), :took_hold(2)]) is none
   expect reason_after([:took_hold(1), :took_hold(2)]) == :other_pointer

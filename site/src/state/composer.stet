@@ -1,6 +1,7 @@
 // The tune that's being written, and what would come of cutting it.
 import ../rules/cutter { Cut, cut }
 import ../rules/pitch { Pitch, gap_for, spell, steady_rate }
+import ../rules/solo { Solo, solo_for }
 import ../rules/songbook { Song }
 import ../rules/tune { Mistake, Tune, parse, without_last_step }
 import ../speaker { Speaker }
@@ -15,6 +16,15 @@ fn plan_for(written: Str) -> Plan {
   parsed = parse(written) catch mistake { return :unreadable(mistake) }
   if parsed.notes.is_empty() { :blank } else { :ready(parsed, cut(parsed)) }
 }
+
+live tune_on_leg: Tune? = if @plan is :ready(tune, made) and made.row == workshop.row {
+  tune
+} else {
+  none
+}
+
+// The stroke that plays a note of the written tune, or none if that note can't be pressed.
+pub fn solo_of(index: Size) -> Solo? { solo_for(try @tune_on_leg, index) }
 
 // This is in characters. An older version of the page may have saved a longer tune.
 pub const longest_tune = 300

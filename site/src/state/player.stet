@@ -4,6 +4,7 @@ import ../rules/ear { Ear }
 import ../rules/pitch { steady_speed }
 import ../rules/row { Place, Row, leg_length }
 import ../rules/smoothing { Report }
+import ../rules/solo { Solo }
 import ../rules/voice { Passage }
 import ../speaker { Speaker }
 import ./practice
@@ -21,7 +22,13 @@ pub data Grip { pointer: Int, client_x: F64, place: Place }
 
 // Only one thing moves the leg at a time. A grip that outlasted some other move would be out of
 // date, and would drag the leg back over pegs that the hand never crossed.
-type Stroke = resting | by_hand(Grip) | by_key(Direction) | by_button(Direction)
+type Stroke =
+  | resting
+  | by_hand(Grip)
+  | by_key(Direction)
+  | by_button(Direction)
+  | before_solo(Solo)
+  | by_solo(Solo)
 
 var stroke = Stroke.resting
 var bow = Bow(start_of(workshop.row))
@@ -30,10 +37,18 @@ pub var audio = Audio.asleep
 
 pub live grip: Grip? = if @stroke is :by_hand(held) { held } else { none }
 
-// The steady stroke that the grasshopper is making by itself, if any.
-live glide: Direction? = match @stroke {
-  :by_key(direction) | :by_button(direction) => direction
-  :resting | :by_hand(_) => none
+// If the grasshopper is making a steady stroke by itself, this is where that will end.
+live glide_end: Place? = match @stroke {
+  :by_key(direction) | :by_button(direction) => direction.end
+  :by_solo(pressed) => pressed.to
+  :resting | :by_hand(_) | :before_solo(_) => none
+}
+
+// The pressed note's stroke, until it ends.
+pub live solo: Solo? = if @stroke is :before_solo(pressed) | :by_solo(pressed) {
+  pressed
+} else {
+  none
 }
 
 // The stroke that a button began, and so can stop.
@@ -48,7 +63,10 @@ pub live glide_speed =
 pub live position = @bow.route.position
 pub live has_caught_up = @bow.route.is_done()
 pub live now = @bow.time
-pub live is_keeping_time = @glide is not none or not @has_caught_up or not @ear.recent.is_empty()
+
+pub live is_keeping_time =
+  @glide_end is not none or not @has_caught_up or not @ear.recent.is_empty()
+
 pub live sound = @ear.sound(@now)
 
 // The leg waits this far short of its first peg, where that shows in the magnifying glass.
@@ -133,6 +151,20 @@ pub action play_or_stop(direction: Direction) {
   }
 }
 
+pub action play_solo(pressed: Solo) {
+  restart if running
+
+  wake()
+  @stroke = :before_solo(pressed)
+  practice.notice(:pressed_note(@bow.route.end()))
+
+  // As with Play, the hand gets the clicks that it's owed first.
+  await until @bow.route.is_done()
+  if @stroke != :before_solo(pressed) { return }
+  @bow.lift(pressed.from)
+  @stroke = :by_solo(pressed)
+}
+
 task keep_time {
   run while @is_keeping_time
 
@@ -159,9 +191,9 @@ fn advance(milliseconds: Size) {
 }
 
 fn move_leg(milliseconds: Size) -> List<Click> {
-  if @glide is some(direction) and @bow.route.is_done() {
-    clicks = @bow.glide(workshop.row, direction.end, @glide_speed, milliseconds)
-    if @bow.route.position == direction.end { @stroke = :resting }
+  if @glide_end is some(end) and @bow.route.is_done() {
+    clicks = @bow.glide(workshop.row, end, @glide_speed, milliseconds)
+    if @bow.route.position == end { @stroke = :resting }
     return clicks
   }
 

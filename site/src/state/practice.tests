@@ -119,6 +119,7 @@ type Upset =
   | backward
   | arrow_key
   | finger
+  | note
   | piano
   | undo
   | cut_again
@@ -135,6 +136,7 @@ test "whatever ends a try, the page says why, and the stroke goes on as it would
     (Upset.backward, "took over", 104),
     (Upset.arrow_key, "took over", 104),
     (Upset.finger, "Another finger", 52),
+    (Upset.note, "took over", 52 + 26),
     (Upset.piano, "tune changed", 104),
     (Upset.undo, "tune changed", 52 + 2 * 39 + 21),
     (Upset.cut_again, "A fresh row", 52),
@@ -152,6 +154,7 @@ test "whatever ends a try, the page says why, and the stroke goes on as it would
     :backward => tab.press_in("Backward", "enter")
     :arrow_key => tab.key_down("left")
     :finger => tab.finger_down(stage, 300.0, 330.0)
+    :note => tab.press_in("Play note 3, C", "enter")
     :piano => tab.press_in("Rest", "enter")
     :undo => tab.press("ctrl+z")
     :cut_again => tab.press_in("Cut the pegs", "enter")
@@ -199,6 +202,30 @@ test "a press while Practice is waiting takes the leg, which then isn't lifted" 
   jump_to(tab, 500)
   wait(2s)
   expect played().size == twinkle_pegs and has_ended(tab, "before it was back")
+}
+
+test "pressing each note in turn earns nothing" {
+  set_time_limit(120s)
+  tab = tab_with_tune("C C C C")
+  tab.click("Practice")
+  for note in 1..=4 {
+    tab.click("Play note {note}, C")
+    wait(300ms)
+  }
+
+  expect played().size == 104 and has_ended(tab, "took over")
+  expect tab.stored(:unsent, "fiddle-bests") is none
+}
+
+test "a note that's pressed once her hand has passed the last peg leaves the try to be marked" {
+  set_time_limit(120s)
+  tab = tab_with_tune("C C C C")
+  start_try(tab)
+  stroke(tab, 0, 268, speed: 500)
+  tab.press_in("Play note 1, C", "enter")
+  expect played().size < 104
+  wait(600ms)
+  expect played().size == 104 + 26 and has_ended(tab, "4 of 4 notes were steady")
 }
 
 test "a long pause within a note counts in full, though the page has gone quiet" {

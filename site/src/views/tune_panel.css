@@ -9,6 +9,11 @@
 #verdict.full { order: -1 }
 
 .notes { display: flex; flex-wrap: wrap; gap: 4px; margin: 0; padding: 0; list-style: none; counter-reset: note }
-.notes li { min-width: 32px; margin: 0; padding: 3px 4px; border: 2px solid transparent; border-radius: 8px; color: #17251a; font-weight: 700; line-height: 1.2; text-align: center }
-.notes li::after { content: counter(note); counter-increment: note; display: block; font-size: 0.68rem; font-weight: 400 }
+.notes li { margin: 0; counter-increment: note }
+.face { min-width: 32px; padding: 3px 4px; border: 2px solid transparent; border-radius: 8px; color: #17251a; font-weight: 700; line-height: 1.2; text-align: center }
+.face::after { content: counter(note); display: block; font-size: 0.68rem; font-weight: 400 }
 .notes li.ran-off { border: 2px dashed; color: #b3261e; rotate: 12deg; translate: 4px 5px }
+
+/* The help keeps its room, or a page that's scrolled to its end would jump at a piano key. */
+#note-help { font-weight: 600 }
+.unseen { visibility: hidden }

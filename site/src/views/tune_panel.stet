@@ -6,6 +6,7 @@ import ../rules/tune { Mistake, Tune }
 import ../state/composer
 import ../state/workshop
 import ./leg { hue }
+import ./note_button { NoteButton }
 import ./piano { Piano }
 
 pub view TunePanel() {
@@ -40,6 +41,9 @@ pub view TunePanel() {
       if composer.plan is :ready(tune, _) { <Notes tune={tune}/> }
       <p id="verdict" class.full={composer.is_full} role="status"><Verdict/></p>
     </div>
+    <small id="note-help" class.unseen={composer.solo_of(0) is none}>
+      "Press a note to hear it."
+    </small>
     <small id="notation" class="muted">
       "Notes are A to G. F# is sharp, Bb is flat and C' is high. A dash holds a note, and a dot is a rest."
     </small>
@@ -50,9 +54,11 @@ view Notes(tune: Tune) {
   <ol class="notes" aria-label="The notes of your tune">
     for i, note in tune.notes key i {
       if fits(note) {
-        <li style.background-color="hsl({hue(note.pitch)} 90% 76%)">{note.name}</li>
+        <li style.--tint="hsl({hue(note.pitch)} 90% 76%)">
+          <NoteButton index={i} label={note.name}><span class="face">{note.name}</span></NoteButton>
+        </li>
       } else {
-        <li class="ran-off">{note.name}</li>
+        <li class="face ran-off">{note.name}</li>
       }
     }
   </ol>
