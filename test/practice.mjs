@@ -69,7 +69,9 @@ test("a try and a sweep back sound just as they do without Practice, and the mar
   await wait(tab, 400);
   await practice(tab, moves);
   assert.equal(await outcome(tab), eightSteady);
-  const marks = [..."CCGGAAGFFEEDDC"].map((name, i) => `${name} ${i < 8 ? "steady" : "too fast"}`);
+  const marks = [..."CCGGAAGFFEEDDC"].map(
+    (name, i) => `Play note ${i + 1}, ${name}, ${i < 8 ? "steady" : "too fast"}`,
+  );
   assert.deepEqual(await read(tab, ".marked li"), marks);
 
   // This leg is pushed to its start by hand, which takes as long as the other one waited.

@@ -1,6 +1,9 @@
 import test_tabs { BrowserTab, css, open_tab, wait }
 import ../speaker { Speaker }
-import ../steps { Listener, played, scrape, stage, stroke, tab_with_tune, take_hold, text_of, work }
+import ../steps {
+  Listener, played, rate_after, scrape, stage, stroke, tab_with_tune, take_hold, text_of,
+  twinkle_pegs, work,
+}
 
 with test_tabs, Speaker = Listener {}
 
@@ -41,6 +44,47 @@ test "the result stays while she plays, and through all that changes neither row
   for button in ["Play", "Cut the pegs", "Draw the pegs", "Rub out"] { tab.click(button) }
   work(tab, [(900.0, 220.0)])
   expect stars_and_count(tab, "#outcome") == "3 stars: 4 of 4 notes were steady"
+}
+
+test "a mouse or a finger plays a note among the marks, and the result and her best stay" {
+  set_time_limit(120s)
+  tab = open_tab("/")
+  tab.set_frame_rate(25)
+  tab.click("Practice")
+  take_hold(tab)
+  stroke(tab, 0, 558, speed: 500)
+  stroke(tab, 558, 1000, speed: 750)
+  tab.pointer_up()
+  wait(1500ms)
+  (before, best) = (marks(tab), tab.stored(:unsent, "fiddle-bests"))
+  expect tab.is_visible("Press a note to hear it.") and played().size == twinkle_pegs
+  for done, width in [1280, 390] {
+    tab.resize(width, 800)
+    place = tab.bounding_box(stage)
+    note = "Play note 9, F, too fast"
+    if width == 390 { tab.tap(note) } else { tab.click(note) }
+    expect tab.name_of(css(`.marked [aria-current="true"]`)) == note
+    wait(400ms)
+    expect played().size == twinkle_pegs + 35 * (done + 1) and rate_after(played().size - 35) == 175
+    expect stars_and_count(tab, "#outcome") == "2 stars: 8 of 14 notes were steady"
+    expect stars_and_count(tab, "#best") == "2 stars: Your best 8 of 14"
+    expect marks(tab) == before and tab.stored(:unsent, "fiddle-bests") == best
+    expect tab.bounding_box(stage) == place and tab.is_visible("Clear the leg")
+  }
+}
+
+test "a note is lit in the list and among the marks, wherever it was pressed" {
+  set_time_limit(120s)
+  tab = tab_with_tune("C D E F")
+  practice_at(tab, [500, 500, 500, 500])
+  for (label, number) in [("Play note 2, D", 2), ("Play note 3, E, steady", 3)] {
+    tab.press_in(label, "enter")
+    expect tab.count(css(".sounding")) == 2
+    expect tab.count(css("li:nth-child({number}) .sounding")) == 2
+  }
+
+  wait(400ms)
+  expect tab.count(css(".sounding")) == 0 and text_of(tab, "#tally") == "4 of 4 notes were steady"
 }
 
 test "the result goes at Practice, a reload or a change, and Undo doesn't bring it back" {

@@ -7,4 +7,4 @@ button.note { border-radius: 8px; background: var(--tint); box-shadow: inset 0 -
 button.note:hover { filter: brightness(1.08) }
 button.note[aria-current="true"] { z-index: 1; box-shadow: inset 0 0 0 2px var(--night), 0 0 0 3px var(--amber) }
 
-.sounding { position: absolute; top: -11px; right: -5px; display: grid; padding: 3px; border-radius: 50%; background: var(--amber); color: var(--night); font-size: 12px; pointer-events: none }
+.sounding { position: absolute; top: -13px; right: -6px; display: grid; padding: 3px; border-radius: 50%; background: var(--amber); color: var(--night); font-size: 12px; pointer-events: none }

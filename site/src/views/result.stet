@@ -2,6 +2,7 @@
 import icons { Icon }
 import ../rules/lesson { MarkedNote }
 import ../rules/marks { Mark, Score }
+import ./note_button { NoteButton }
 
 pub view Stars(score: Score) {
   <span class="stars" role="img" aria-label={score.stars().with_noun("star", "stars")}>
@@ -31,14 +32,21 @@ pub view Marks(notes: [MarkedNote]) {
     <ol class="marked" role="list" aria-label="How each note went">
       for i, note in notes key i {
         <li class="mark-{note.mark.name}">
-          <b>{note.name}</b>
-          <MarkIcon mark={note.mark}/>
-          <span class="sr-only">" {words_for(note.mark)}"</span>
+          <NoteButton index={i} label="{note.name}, {words_for(note.mark)}">
+            <span class="face">
+              <b>{note.name}</b>
+              <MarkIcon mark={note.mark}/>
+              <span class="sr-only">" {words_for(note.mark)}"</span>
+            </span>
+          </NoteButton>
         </li>
       }
     </ol>
-    <p class="legend" aria-hidden="true">
-      for mark in Mark.all { <span><MarkIcon mark={mark}/>{words_for(mark)}</span> }
+    <p class="legend">
+      for mark in Mark.all {
+        <span aria-hidden="true"><MarkIcon mark={mark}/>{words_for(mark)}</span>
+      }
+      <span class="help">"Press a note to hear it."</span>
     </p>
   </div>
 }
