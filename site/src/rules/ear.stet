@@ -17,9 +17,12 @@ const longest_pause = 1_000_000
 const slowest_rattle = 16.0
 pub const lowest_note = 40.0
 
-pub type Ear { pub readonly recent: List<Heard>, pub readonly total: Int }
+pub type Ear { pub readonly recent: List<Heard>, pub readonly total: Int, last_time: Int? }
 
-pub fn Ear.new() -> Ear { Ear { recent: [], total: 0 } }
+pub fn Ear.new() -> Ear { Ear { recent: [], total: 0, last_time: none } }
+
+// Has the next click rated as if the last had come at this time, or as if there had been none.
+pub fn Ear.go_on_from(edit self, time: Int?) { @last_time = time }
 
 // Gives each click its rate, going by the one before it.
 pub fn Ear.hear(edit self, clicks: [Click]) -> List<Heard> {
@@ -31,6 +34,7 @@ pub fn Ear.hear(edit self, clicks: [Click]) -> List<Heard> {
     heard = Heard { time: click.time, rate: @rate_at(click.time) }
     @recent.push(heard)
     fresh.push(heard)
+    @last_time = click.time
   }
 
   @total += clicks.size
@@ -38,8 +42,8 @@ pub fn Ear.hear(edit self, clicks: [Click]) -> List<Heard> {
 }
 
 fn Ear.rate_at(self, time: Int) -> Rate {
-  last = @recent.last() else return 0.0
-  pause = time - last.time
+  last = @last_time else return 0.0
+  pause = time - last
   if pause > longest_pause { 0.0 } else { 1_000_000.0 / F64(max(pause, 1)) }
 }
 

@@ -1,7 +1,7 @@
 // The forward stroke that plays one note of a cut tune by itself.
 import ./bow { Click, SteadyStroke }
 import ./cutter { cut, fits, is_peg_of, stretch_of }
-import ./row { Place, crosses }
+import ./row { Place, Row, crosses }
 import ./tune { Tune }
 
 // The leg is bare for this far before a solo's first click, and after its last.
@@ -21,6 +21,14 @@ pub fn solo_for(tune: Tune, index: Size) -> Solo? {
   if not fits(note) { return none }
   stretch = stretch_of(note)
   Solo { from: stretch.first - margin, to: stretch.last + margin }
+}
+
+// When Play would have struck the peg before this note, if it reached the solo's start at `now`.
+pub fn Solo.earlier_click_time(self, row: Row, speed: Place, now: Int) -> Int? {
+  require speed > 0
+
+  peg = try row.pegs.last_where(peg => peg <= @from)
+  now - (@from - peg) * 1000 / speed
 }
 
 // On the row that the tune cuts, a solo crosses every peg of its own note, and none of any other.

@@ -163,6 +163,9 @@ pub action play_solo(pressed: Solo) {
   if @stroke != :before_solo(pressed) { return }
   @bow.lift(pressed.from)
   @stroke = :by_solo(pressed)
+
+  // A click is softer the sooner it follows another, and the first has to be as loud as within Play.
+  @ear.go_on_from(pressed.earlier_click_time(workshop.row, @glide_speed, @bow.time))
 }
 
 task keep_time {

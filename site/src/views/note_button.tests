@@ -81,6 +81,29 @@ test "a press takes over from Play, or from another note" {
   expect text_of(tab, "#sound strong") == "Quiet" and tab.is_visible("Play")
 }
 
+// How hard a click taps the wing goes by its rate.
+fn rates_played() -> List<F64> {
+  Speaker.play.calls.flat_map(call => call.args.passage.clicks.map(click => F64(click.rate)))
+}
+
+test "each click is as loud as within Play, even the first, whatever came just before it" {
+  tab = tab_with_tune("C G . G")
+  tab.type(pace, each("0", "24"))
+  tab.click("Play")
+  wait(1200ms)
+  within = rates_played()
+  for (note, first, count) in [("2, G", 26, 39), ("1, C", 0, 26), ("3, G", 65, 39)] {
+    tab.click("Play note 1, C")
+    wait(40ms)
+    so_far = played().size
+    tab.click("Play note {note}")
+    wait(300ms)
+    alone = rates_played()[so_far..]
+    expect alone.size == count
+    for i, rate in alone { expect rate.is_near(within[first + i], rate / 1000.0) }
+  }
+}
+
 test "pressing a note again starts it over" {
   tab = open_list()
   tab.set_frame_rate(10)
