@@ -154,6 +154,12 @@ pub action play_or_stop(direction: Direction) {
 pub action play_solo(pressed: Solo) {
   restart if running
 
+  // A press is only for listening. These are all the ways to change the row or the tune.
+  claim never uses workshop.sketch
+  claim never uses workshop.change_to
+  claim never uses workshop.type_in
+  claim never uses workshop.take_step
+
   wake()
   @stroke = :before_solo(pressed)
   practice.notice(:pressed_note(@bow.route.end()))
@@ -164,7 +170,8 @@ pub action play_solo(pressed: Solo) {
   @bow.lift(pressed.from)
   @stroke = :by_solo(pressed)
 
-  // A click is softer the sooner it follows another, and the first has to be as loud as within Play.
+  // A click is softer the sooner it follows another, and the first has to be as loud as within
+  // Play.
   @ear.go_on_from(pressed.earlier_click_time(workshop.row, @glide_speed, @bow.time))
 }
 

@@ -202,3 +202,29 @@ test "Undo changes the pegs under a note, whose stroke goes on without lighting 
   wait(1s)
   expect played().size == 2 * (26 + 39) and slid(tab) == 264
 }
+
+// The pegs of each note are counted by hand.
+table Button | label: Str            | pegs: Int? {
+  first      | "Play note 1, C"      | 26
+  held       | "Play note 2, G"      | 84
+  play       | css(".play-forward")  | none
+  backward   | css(".play-backward") | none
+}
+
+test "whatever was pressed before, a note plays just its own pegs, and changes nothing" {
+  tab = tab_with_tune("C G -")
+  tab.set_frame_rate(10)
+  saved = ["fiddle-row", "fiddle-tune"].map(name => tab.stored(:unsent, name))
+  pause = each(0ms, 200ms)
+  for index in [each(0..4), each(0..4)] {
+    tab.click(Button.all[index].label)
+    wait(pause)
+  }
+
+  last = each(Button.first, Button.held)
+  so_far = played().size
+  tab.click(last.label)
+  wait(700ms)
+  expect last.pegs == played().size - so_far and lit(tab) is none
+  expect saved == ["fiddle-row", "fiddle-tune"].map(name => tab.stored(:unsent, name))
+}
