@@ -101,6 +101,55 @@ test "a wobbly tap is still one peg" {
   expect pegs(tab) == [200]
 }
 
+// Presses in the G lane, 40% of the way across the bench, and goes to each of these places before
+// it lifts. They're in pixels of the screen, to the right of where it landed.
+fn slip(tab: BrowserTab, places: [Int], is_finger: Bool = true) {
+  view_box = tab.attribute(workbench, "viewBox") else panic("the bench has no viewBox")
+  width = view_box.words().list()[2].to_float() else panic("not a number")
+  pixel = width / tab.bounding_box(workbench).width
+  path = ([0] + places).map(place => (0.4 * width + F64(place) * pixel, 118.0))
+  if not is_finger { return work(tab, path) }
+  tab.finger_down(workbench, path[0].0, path[0].1)
+  for (x, y) in path[1..] { tab.finger_move(workbench, x, y) }
+  tab.finger_up()
+}
+
+const small_slips: List<List<Int>> = [[2], [7], [-7], [7, -7]]
+
+test "on a phone, a tap that slips rubs out one peg" {
+  set_time_limit(120s)
+  tab = open_tab("/")
+  tab.resize(390, 844)
+  tab.click("Rub out")
+  for places in small_slips {
+    slip(tab, places)
+    expect text_of(tab, "#peg-count") == "551 pegs"
+    tab.click("Undo")
+  }
+}
+
+test "a tap that slips draws one peg, at any magnification" {
+  set_time_limit(120s)
+  (width, is_finger) = each((390, true), (1280, false))
+  tab = open_tab("/")
+  tab.resize(width, 844)
+  for zoom in ["×1", "×4", "×12"] {
+    tab.click(zoom)
+    for places in small_slips {
+      tab.click("Clear the leg")
+      slip(tab, places, is_finger: is_finger)
+      expect text_of(tab, "#peg-count") == "1 peg"
+    }
+  }
+}
+
+test "on a phone, a drag of 20 pixels draws from where the finger landed" {
+  tab = leg_with_pegs([])
+  tab.resize(390, 844)
+  slip(tab, [20])
+  expect pegs(tab).size == 55 and pegs(tab).first() == 373
+}
+
 test "the keyboard can draw too" {
   tab = leg_with_pegs([])
   tab.press_in(workbench, "space")
