@@ -150,6 +150,43 @@ test "on a phone, a drag of 20 pixels draws from where the finger landed" {
   expect pegs(tab).size == 55 and pegs(tab).first() == 373
 }
 
+test "on any screen, a press that stays within 8 pixels does just what a still one does" {
+  set_time_limit(120s)
+  (width, is_finger) = (each(320, 699, 700, 1280), each(true, false))
+  tab = open_tab("/")
+  tab.resize(width, 900)
+
+  // Rub out has Twinkle's pegs to work on, and Draw has a bare leg.
+  for tool in ["Rub out", "Draw"] {
+    tab.click(tool)
+    if tool == "Draw" { tab.click("Clear the leg") }
+    for zoom in ["×1", "×4", "×12"] {
+      tab.click(zoom)
+      if zoom != "×1" { tab.type("Look along the leg", "45") }
+      before = pegs(tab).size
+      slip(tab, [], is_finger: is_finger)
+      after_tap = points(tab, "#stage .pegs")
+      expect (after_tap.size - before).abs() == 1
+      tab.click("Undo")
+      slip(tab, [7, -7], is_finger: is_finger)
+      expect points(tab, "#stage .pegs") == after_tap
+      tab.click("Undo")
+    }
+  }
+}
+
+test "on any screen, a press that goes 8 pixels to either side is a drag" {
+  set_time_limit(120s)
+  (width, is_finger) = each((320, true), (768, true), (1280, false))
+  tab = open_tab("/")
+  tab.resize(width, 900)
+  for last in [8, -8] {
+    tab.click("Clear the leg")
+    slip(tab, [7, last], is_finger: is_finger)
+    expect pegs(tab).size > 1
+  }
+}
+
 test "the keyboard can draw too" {
   tab = leg_with_pegs([])
   tab.press_in(workbench, "space")
