@@ -12,9 +12,24 @@ pub table Tool | label: Str | hint: Str {
 }
 
 // Where the pointer is. `reach` is how much of the leg it works on, which is less in a close-up.
-pub data Aim { place: Place, lane: F64, reach: Place }
+// `screen_x` is in pixels, and the keyboard's aim has none.
+pub data Aim { place: Place, lane: F64, reach: Place, screen_x: F64? = none }
 
+// Until it's a drag, its aim stays where the press landed.
 data Gesture { pointer: Int, aim: Aim, last_peg: Place, is_drag: Bool = false }
+
+// This is 8 pixels, less what a browser may lose in rounding a pointer's places.
+const least_drag = 7.999
+
+// A finger slips as it taps, by as many pixels however much of the leg those stand for. A key has
+// only to take half a step.
+fn starts_drag(landed: Aim, aim: Aim) -> Bool {
+  if landed.screen_x is some(from) and aim.screen_x is some(to) {
+    (to - from).abs() >= least_drag
+  } else {
+    (aim.place - landed.place).abs() >= aim.reach / 16
+  }
+}
 
 pub var tool = Tool.draw
 var gesture: Gesture? = none
@@ -53,11 +68,9 @@ pub fn move(pointer: Int, aim: Aim) {
   if @gesture?.pointer != pointer { return }
   var edited = copy workshop.row
   edit current = @gesture else return
-  (from, to) = (current.aim.place, aim.place)
-
-  // A finger wobbles as it taps, and that mustn't draw or rub out more than the one peg.
-  if not current.is_drag and (to - from).abs() < aim.reach / 16 { return }
+  if not current.is_drag and not starts_drag(current.aim, aim) { return }
   current.is_drag = true
+  (from, to) = (current.aim.place, aim.place)
   match @tool {
     :draw => current.last_peg = draw(edit edited, current.last_peg, to, gap_at(aim.lane))
     :rub_out => edited.remove(min(from, to), max(from, to))

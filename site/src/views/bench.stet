@@ -32,6 +32,7 @@ fn Frame.aim(self, event: PointerEvent) -> Aim {
     place: place.round().to_int_clamped(0, leg_length),
     lane: (y_of(0.0) - y) / lane_height,
     reach: @reach(),
+    screen_x: event.client_x,
   }
 }
 
