@@ -76,6 +76,15 @@ class Screen {
     return this.tab.send("Input.dispatchTouchEvent", { type, touchPoints });
   }
 
+  // Writes over the tune, and neither scrolls to the field nor gives it the focus.
+  async write(text) {
+    await this.tab.run((value) => {
+      const field = Object.assign(document.querySelector(".writing input"), { value });
+      field.dispatchEvent(new InputEvent("input", { bubbles: true }));
+    }, text);
+    await this.drawn();
+  }
+
   tune() {
     return this.tab.run(() => document.querySelector(".writing input").value);
   }

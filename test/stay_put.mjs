@@ -32,3 +32,26 @@ for (const [width, height] of [[390, 844], [360, 640], [768, 1024]]) {
     assert.equal(await tapOften(lowC, 20), "C ".repeat(20).trim());
   });
 }
+
+// Between them, these show every length of list, and each thing that's said of a tune.
+const tunes = ["C ".repeat(150), "", "G#' ".repeat(17), "H", "C D E F G A B C'", "- C", "C"];
+const buttons = ["Little lamb", "Take back", "Cut the pegs", "New tune", "Undo", "A", "Hold"];
+
+// The tall window needs a scroll bar only for the longest tune.
+const screens = [[320, 568], [568, 320], [540, 720], [768, 1024], [1024, 768], [1280, 1200]];
+
+for (const [width, height] of screens) {
+  test(`at ${width} by ${height}, the piano stays put however the tune changes`, async (t) => {
+    const screen = await openScreen(t, chromium, width, height, width < 1000);
+    await screen.press("Cut a tune");
+    for (const change of [...tunes, ...buttons]) {
+      // This is as far down as she can be, with the piano's buttons in sight.
+      await screen.scrollTo(0);
+      await screen.scrollTo((await screen.box(".marks")).y);
+      const before = await screen.boxes(".piano button");
+      await (tunes.includes(change) ? screen.write(change) : screen.press(change));
+      const after = await screen.boxes(".piano button");
+      assert.deepEqual(after, before, `It moved at "${change}".`);
+    }
+  });
+}
