@@ -16,9 +16,13 @@
 
 html, body { background: var(--paper) }
 
+/* A scroll bar that came and went with a tune's length would push the piano aside. */
+html { overflow-y: scroll }
+
 main {
   display: grid;
   grid-template-columns: minmax(0, 1fr);
+  align-content: start;
   gap: 16px;
   max-width: 1248px;
   margin: 0 auto;

@@ -55,3 +55,15 @@ for (const [width, height] of screens) {
     }
   });
 }
+
+test("the room that a long tune leaves is given up once she has scrolled back", async (t) => {
+  const screen = await openScreen(t, chromium, 390, 844);
+  await screen.press("Cut a tune");
+  const before = await screen.box("main");
+  const twinkle = await screen.tune();
+  await screen.write(tunes[0]);
+  await screen.scrollTo(foot);
+  await screen.write(twinkle);
+  await screen.scrollTo(0);
+  assert.deepEqual(await screen.box("main"), before);
+});

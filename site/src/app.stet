@@ -9,6 +9,7 @@ import ./state/player
 import ./state/practice
 import ./state/workshop { Step }
 import ./views/coach { Coach }
+import ./views/foot
 import ./views/peg_panel { PegPanel }
 import ./views/readout { Readout }
 import ./views/stage { Stage }
@@ -44,6 +45,7 @@ view Page() {
 
   <main
     class="light"
+    style.min-height="{foot.least_height}px"
     on.keydown={if @keys.press(event, commands) is some(step) { take_step(step) }}
   >
     <header>

@@ -14,6 +14,6 @@
 .face::after { content: counter(note); display: block; font-size: 0.68rem; font-weight: 400 }
 .notes li.ran-off { border: 2px dashed; color: #b3261e; rotate: 12deg; translate: 4px 5px }
 
-/* The help keeps its room, or a page that's scrolled to its end would jump at a piano key. */
+/* The help keeps its room, so that the line under it doesn't jump at a piano key. */
 #note-help { font-weight: 600 }
 .unseen { visibility: hidden }
