@@ -51,6 +51,48 @@ test "typing over a tune is a step of its own, and so is typing after a piano ke
   }
 }
 
+// Writes `C D E` on a new tune.
+fn tab_with_typing() -> BrowserTab {
+  tab = open_tab("/")
+  for button in ["Cut a tune", "New tune"] { tab.click(button) }
+  tab.type("Your tune", "C D E")
+  tab
+}
+
+test "in the tune's field, the keys undo and redo a piano key and the typing before it"
+    with Speaker = Listener {} {
+  tab = tab_with_typing()
+  command = each("ctrl", "meta")
+  for target in ["G", "Your tune"] { tab.click(target) }
+  for (key, tune) in [
+    ("z", "C D E"),
+    ("z", ""),
+    ("shift+z", "C D E"),
+    ("y", "C D E G"),
+    ("y", "C D E G"),
+  ] {
+    tab.press("{command}+{key}")
+    expect tab.value("Your tune") == tune
+  }
+}
+
+test "in the tune's field, the keys undo a deletion, and a song with its pegs"
+    with Speaker = Listener {} {
+  tab = tab_with_typing()
+  for key in ["ctrl+a", "backspace"] { tab.press(key) }
+  for target in ["C", "G", "Your tune"] { tab.click(target) }
+  for tune in ["C", "", "C D E"] {
+    tab.press("ctrl+z")
+    expect tab.value("Your tune") == tune
+  }
+
+  for target in ["Little lamb", "Your tune"] { tab.click(target) }
+  tab.press("ctrl+z")
+  expect tab.value("Your tune") == "C D E" and pegs(tab).size == twinkle_pegs
+  tab.press("ctrl+shift+z")
+  expect tab.value("Your tune").starts_with("B A G A") and pegs(tab).size == 796
+}
+
 test "Undo brings back a drawing that a new row cut short" {
   tab = open_tab("/")
   tab.click("Clear the leg")
