@@ -38,16 +38,19 @@ claim never uses Bests.record except [practice.hear]
 const commands = [
   shortcuts.Command { id: Step.undo, label: "Undo", keys: "mod+z" },
   shortcuts.Command { id: Step.redo, label: "Redo", keys: "mod+shift+z" },
+  shortcuts.Command { id: Step.redo, label: "Redo", keys: "mod+y" },
 ]
 
 view Page() {
   var keys = shortcuts.Listener()
 
-  <main
-    class="light"
-    style.min-height="{foot.least_height}px"
-    on.keydown={if @keys.press(event, commands) is some(step) { take_step(step) }}
-  >
+  // The listener would leave these keys to a field, whose own undo knows only what was typed.
+  fn press_key(event: KeyEvent) {
+    as_outside = KeyEvent { ..event, in_text_field: false }
+    if @keys.press(as_outside, commands) is some(step) { take_step(step) }
+  }
+
+  <main class="light" style.min-height="{foot.least_height}px" on.keydown={press_key(event)}>
     <header>
       <h1>"The Grasshopper’s Fiddle"</h1>
       <p>

@@ -1,4 +1,5 @@
 // Where a tune is written and cut.
+import browser
 import icons { Icon }
 import ../rules/cutter { Cut, beats_on_leg, fits }
 import ../rules/songbook { Song }
@@ -8,6 +9,13 @@ import ../state/workshop
 import ./leg { hue }
 import ./note_button { NoteButton }
 import ./piano { Piano }
+
+// A browser's own undo or redo, as from its menu, replays old typing over a tune that has changed
+// since. It's ignored, and so the field goes back to the tune.
+fn is_browsers_undo(handle: EventHandle) -> Bool {
+  input = browser.event_of(handle)?.as<browser.InputEvent>() else return false
+  input.input_type.starts_with("history")
+}
 
 pub view TunePanel() {
   <div class="stack">
@@ -30,7 +38,7 @@ pub view TunePanel() {
         autocorrect="off"
         spellcheck="false"
         value={workshop.tune}
-        on.input={workshop.type_in(value)}
+        on.input={if not is_browsers_undo(event.handle) { workshop.type_in(value) }}
       />
       <button class="primary" disabled={composer.plan is not :ready(_, _)}>
         <Icon name={icons.scissors}/>
