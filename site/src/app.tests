@@ -210,6 +210,15 @@ test "Undo can't erase a tune that another tab has written" {
   expect pegs_and_tune(first).1 == "E D C" and first.is_disabled("Undo")
 }
 
+test "what she types after another tab's change can be undone" {
+  (first, second) = (tab_with_typing(), open_tab("/"))
+  second.click("Even")
+  for key in ["end", "f"] { first.press_in("Your tune", key) }
+  expect first.value("Your tune") == "C D Ef" and first.is_enabled("Undo")
+  first.click("Undo")
+  expect first.value("Your tune") == "C D E" and pegs(first).size == 100
+}
+
 test "Undo opens the tune's panel only when it changes the tune" {
   tab = open_tab("/")
   operate(tab, :new_tune)
