@@ -219,6 +219,31 @@ test "what she types after another tab's change can be undone" {
   expect first.value("Your tune") == "C D E" and pegs(first).size == 100
 }
 
+fn type_on_end(tab: BrowserTab) {
+  tab.click("Cut a tune")
+  for key in ["end", "f"] { tab.press_in("Your tune", key) }
+}
+
+test "after another tab's change, Undo takes back her next one, and goes no further"
+    with Speaker = Listener {} {
+  set_time_limit(120s)
+
+  // Only typing is ever joined to the change before it, so each control is tried on both its sides.
+  (control, is_typing_next) = (each(Control.all), each(true, false))
+  (key, theirs) = each(("fiddle-row", `{"pegs":[20000]}`), ("fiddle-tune", `"G G"`))
+  tab = open_blank_tab()
+  tab.store(:local, "fiddle-row", `{"pegs":[10000]}`)
+  tab.store(:local, "fiddle-tune", `"C"`)
+  tab.visit("/")
+  if is_typing_next { operate(tab, control) } else { type_on_end(tab) }
+  tab.store(:unsent, key, theirs)
+  before = pegs_and_tune(tab)
+  if is_typing_next { type_on_end(tab) } else { operate(tab, control) }
+  expect pegs_and_tune(tab) != before
+  tab.press_in("Cut a tune", "ctrl+z")
+  expect pegs_and_tune(tab) == before and tab.is_disabled("Undo")
+}
+
 test "Undo opens the tune's panel only when it changes the tune" {
   tab = open_tab("/")
   operate(tab, :new_tune)
