@@ -15,15 +15,15 @@ const first_row = cut(parse(first_tune)).row
 var history = undo.History<Work>.new(max_steps: 1000)
 
 // Older versions of the page saved here. Their work stands in until it's changed.
-live older_row = storage.slot("fiddle-row", first_row, on.outside_change: @history.clear())
-live older_tune = storage.slot<Text>("fiddle-tune", first_tune, on.outside_change: @history.clear())
+live older_row = storage.slot("fiddle-row", first_row, on.outside_change: forget_steps())
+live older_tune = storage.slot<Text>("fiddle-tune", first_tune, on.outside_change: forget_steps())
 
 // Only this area outlasts a browser that's killed.
 live saved_row =
-  storage.slot("fiddle-row", @older_row.value, area: :unsent, on.outside_change: @history.clear())
+  storage.slot("fiddle-row", @older_row.value, area: :unsent, on.outside_change: forget_steps())
 
 live saved_tune =
-  storage.slot("fiddle-tune", @older_tune.value, area: :unsent, on.outside_change: @history.clear())
+  storage.slot("fiddle-tune", @older_tune.value, area: :unsent, on.outside_change: forget_steps())
 
 live saved = Work { row: @saved_row.value, tune: @saved_tune.value }
 
@@ -37,6 +37,12 @@ pub live row: Row = @draft else @saved_row.value
 pub live tune = @saved_tune.value
 pub live can_undo = @draft is none and @history.can_undo()
 pub live can_redo = @draft is none and @history.can_redo()
+
+// Undo mustn't erase another tab's change, so more typing has no step left to join.
+fn forget_steps() {
+  @history.clear()
+  @is_typing = false
+}
 
 pub fn sketch(new_row: Row) { @draft = new_row }
 
