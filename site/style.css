@@ -12,6 +12,10 @@
   --ivory: #fff4cf;
   --amber: #ffc65a;
   --leaf-edge: #2c5421;
+
+  /* A finger on the stage or the bench can't scroll, so each leaves this much of the screen free. */
+  --scroll-room: 44px;
+  --tallest-picture: calc(100svh - var(--scroll-room));
 }
 
 html, body { background: var(--paper) }

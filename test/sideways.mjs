@@ -64,6 +64,15 @@ for (const [width, height, tallest] of [[667, 375, 331], [640, 360, 316], [568, 
   });
 }
 
+test("a tap that's only just on the bench still draws", async (t) => {
+  const screen = await openScreen(t, chromium, 568, 320);
+  await screen.press("Clear the leg");
+  const { top, bottom } = await center(screen, "#bench");
+  await screen.tap({ x: 250, y: top + 3, radiusX: 15, radiusY: 15 });
+  await screen.tap({ x: 300, y: bottom - 3, radiusX: 15, radiusY: 15 });
+  assert.equal(await screen.tab.text("#peg-count"), "2 pegs");
+});
+
 // The height on the screen of a name's letters: on the stage, beside a lane, and on the bench's leg.
 const nameSizes = ({ tab }) =>
   tab.run(() =>

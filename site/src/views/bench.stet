@@ -84,35 +84,38 @@ pub view Bench(frame: Frame) {
     move_to(keyboard, aim)
   }
 
-  <svg
-    id="bench"
-    viewBox="0 0 {frame.width} {frame.height}"
-    tabindex="0"
-    role="application"
-    aria-label="The pegs. Aim with the arrow keys, and hold the space bar to use the tool"
-    on.keydown={press_key(event)}
-    on.keyup={if event.key == " " { hand.release(keyboard) }}
-    on.blur={hand.finish()}
-    on.pointerdown={if is_plain_press(event) { hand.press(event.id, frame.aim(event)) }}
-    on.pointermove={
-      if not is_still_pressed(event) { hand.release(event.id) }
-      move_to(event.id, frame.aim(event))
-    }
-    on.pointerup={hand.release(event.id)}
-    on.pointercancel={hand.release(event.id)}
-    on.pointerleave={if hand.pressing_pointer is none { @hover = none }}
-  >
-    <Lanes frame={frame}/>
-    <g transform="translate({frame.x_of(0)} {leg_top})">
-      <Leg row={workshop.row} scale={frame.scale()}/>
-    </g>
-    <path class="crowding" d={crowding(workshop.row, frame)}/>
-    <path
-      class="wing-mark"
-      d="M{frame.x_of(player.position).to_fixed(1)} {leg_top - 16.0}l-6-10h12Z"
-    />
-    if @hover is some(aim) { <Cursor frame={frame} aim={aim}/> }
-  </svg>
+  <div class="bench" style.--aspect={frame.width / frame.height}>
+    <div class="verge"></div>
+    <svg
+      id="bench"
+      viewBox="0 0 {frame.width} {frame.height}"
+      tabindex="0"
+      role="application"
+      aria-label="The pegs. Aim with the arrow keys, and hold the space bar to use the tool"
+      on.keydown={press_key(event)}
+      on.keyup={if event.key == " " { hand.release(keyboard) }}
+      on.blur={hand.finish()}
+      on.pointerdown={if is_plain_press(event) { hand.press(event.id, frame.aim(event)) }}
+      on.pointermove={
+        if not is_still_pressed(event) { hand.release(event.id) }
+        move_to(event.id, frame.aim(event))
+      }
+      on.pointerup={hand.release(event.id)}
+      on.pointercancel={hand.release(event.id)}
+      on.pointerleave={if hand.pressing_pointer is none { @hover = none }}
+    >
+      <Lanes frame={frame}/>
+      <g transform="translate({frame.x_of(0)} {leg_top})">
+        <Leg row={workshop.row} scale={frame.scale()}/>
+      </g>
+      <path class="crowding" d={crowding(workshop.row, frame)}/>
+      <path
+        class="wing-mark"
+        d="M{frame.x_of(player.position).to_fixed(1)} {leg_top - 16.0}l-6-10h12Z"
+      />
+      if @hover is some(aim) { <Cursor frame={frame} aim={aim}/> }
+    </svg>
+  </div>
 }
 
 // A dot for each gap between two pegs. A breath has none, since it would look like a wrong note.

@@ -4,7 +4,7 @@
 pub view Grasshopper(stroke: F64) {
   <g class="singer">
     <g transform="translate(1072 136)">
-      <path class="perch" d="M140 74Q40 26-128 46Q30 44 140 96Z"/>
+      <path class="perch" d="M300 300Q250 127 140 74Q40 26-128 46Q30 44 140 96Q230 139 270 300Z"/>
       <path class="far limb" d="M-50 10l-20 12l-2 19l-9 1M-26 14l-12 12l2 14l-8 1"/>
       <path class="feeler" d="M-76-30Q-84-66-116-80M-70-32Q-68-72-92-96"/>
       <path class="belly" d="M-30-10Q40-14 90 4Q92 12 80 16Q20 30-34 18Z"/>

@@ -8,11 +8,14 @@ import ../state/workshop
 import ./bench { Bench, Frame }
 
 // A phone gets a narrower picture, and not a shrunken one, so that its labels can still be read.
+// That goes for one on its side too, and for any window that's too short for the wide picture.
+const narrow_screen = "(width < 700px), (width < 1200px) and (height < 500px), (height < 360px)"
+
 var is_narrow = false
 
-task watch_width {
+task watch_screen {
   loop {
-    @is_narrow = Window.size().0 < 700
+    @is_narrow = Window.matches_media(narrow_screen)
     await Window.wait_for(["resize"])
   }
 }

@@ -1,8 +1,16 @@
-.stage { position: relative; cursor: grab; user-select: none; -webkit-user-select: none }
+.stage {
+  position: relative;
+  max-width: calc(var(--tallest-picture) * 1200 / 430);
+  margin-inline: auto;
+  cursor: grab;
+  user-select: none;
+  -webkit-user-select: none;
+}
+
 .stage.held { cursor: grabbing }
 .stage:focus-visible .handle { outline: 3px solid var(--amber); outline-offset: 3px }
 
-#stage { display: block; width: 100%; touch-action: none }
+#stage { display: block; width: 100%; max-height: var(--tallest-picture); touch-action: none }
 
 .handle {
   position: absolute;
