@@ -48,6 +48,15 @@ class Screen {
     return { x: x + width / 2, y: y + height / 2 };
   }
 
+  // Scrolls a match to the middle of the screen, and gives its box.
+  async center(selector) {
+    await this.tab.run((selector) => {
+      document.querySelector(selector).scrollIntoView({ block: "center", behavior: "instant" });
+    }, selector);
+    await this.drawn();
+    return this.box(selector);
+  }
+
   // Presses the button that has these words, even if it's out of sight.
   async press(words) {
     await this.tab.run((words) => {

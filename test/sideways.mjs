@@ -11,14 +11,6 @@ let chromium;
 before(async () => (chromium = await startChromium()));
 after(() => chromium?.close());
 
-async function center(screen, selector) {
-  await screen.tab.run((selector) => {
-    document.querySelector(selector).scrollIntoView({ block: "center", behavior: "instant" });
-  }, selector);
-  await screen.drawn();
-  return screen.box(selector);
-}
-
 const pegsOf = ({ tab }) => tab.run(() => document.querySelector(".pegs").getAttribute("d"));
 
 // Swipes up or down from a point, and gives how far that scrolled the page.
@@ -43,7 +35,7 @@ for (const [width, height, tallest] of [[667, 375, 331], [640, 360, 316], [568, 
     const before = await pegsOf(screen);
     for (const miss of [2, 8, 20]) {
       for (const isAbove of [true, false]) {
-        const { top, bottom } = await center(screen, "#bench");
+        const { top, bottom } = await screen.center("#bench");
         const y = isAbove ? top - miss : bottom + miss;
         const start = { x: width / 2, y, radiusX: 15, radiusY: 15 };
         const scrolled = await swipe(screen, start, isAbove ? 12 : -12);
@@ -56,7 +48,7 @@ for (const [width, height, tallest] of [[667, 375, 331], [640, 360, 316], [568, 
   test(`at ${width} by ${height}, one drag of the leg plays all of it`, async (t) => {
     const screen = await openScreen(t, chromium, width, height);
     await screen.tab.click(".wake");
-    const stage = await center(screen, "#stage");
+    const stage = await screen.center("#stage");
     const handle = await screen.middle(".handle");
     await screen.drag([handle, { x: stage.x + 2, y: handle.y }]);
     for (let i = 0; i < 300 && (await slid(screen.tab)) < 1000; i++) await screen.drawn();
@@ -67,7 +59,7 @@ for (const [width, height, tallest] of [[667, 375, 331], [640, 360, 316], [568, 
 test("a tap that's only just on the bench still draws", async (t) => {
   const screen = await openScreen(t, chromium, 568, 320);
   await screen.press("Clear the leg");
-  const { top, bottom } = await center(screen, "#bench");
+  const { top, bottom } = await screen.center("#bench");
   await screen.tap({ x: 250, y: top + 3, radiusX: 15, radiusY: 15 });
   await screen.tap({ x: 300, y: bottom - 3, radiusX: 15, radiusY: 15 });
   assert.equal(await screen.tab.text("#peg-count"), "2 pegs");

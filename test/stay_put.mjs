@@ -67,3 +67,30 @@ test("the room that a long tune leaves is given up once she has scrolled back", 
   await screen.scrollTo(0);
   assert.deepEqual(await screen.box("main"), before);
 });
+
+// Draws from one end of the leg to the other, in a lane that's counted up from the lowest C.
+async function drawLevelLine(screen, lane) {
+  const { x, y, width, height } = (await screen.boxes("#bench > g > rect[opacity]"))[lane];
+
+  // It starts slowly, so that the count has one, two, three and then four digits.
+  const parts = [0, 0.005, 0.03, 0.06, 0.2, 0.5, 0.9, 1];
+  await screen.drag(parts.map((part) => ({ x: x + part * width, y: y + height / 2 })));
+}
+
+for (const isTouch of [true, false]) {
+  for (const width of [540, 320, 548, 568, 700, 1280]) {
+    const pointer = isTouch ? "finger" : "mouse";
+    test(`at ${width} by 720, a ${pointer}'s level line along G is all G`, async (t) => {
+      const screen = await openScreen(t, chromium, width, 720, isTouch);
+      await screen.press("Clear the leg");
+      const before = await screen.center("#bench");
+      await drawLevelLine(screen, 4);
+      assert.deepEqual(await screen.box("#bench"), before, "The bench moved.");
+
+      // The chart has a dot for each gap, and G's lane is at 118.
+      const dots = await screen.tab.run(() => document.querySelector(".crowding").getAttribute("d"));
+      const heights = dots.match(/[\d.]+(?=h)/g);
+      assert.ok(heights.length > 775 && heights.every((height) => height === "118.0"));
+    });
+  }
+}
