@@ -4,15 +4,21 @@
 export async function openScreen(t, chromium, width, height, isTouch = true) {
   const tab = await chromium.open();
   t.after(() => tab.send("Page.close"));
-  const screen = new Screen(tab, isTouch);
-  await tab.send("Emulation.setTouchEmulationEnabled", { enabled: isTouch });
+  const screen = new Screen(tab);
+  await screen.setTouch(isTouch);
   await screen.resize(width, height);
   return screen;
 }
 
 class Screen {
-  constructor(tab, isTouch) {
-    Object.assign(this, { tab, isTouch });
+  constructor(tab) {
+    this.tab = tab;
+  }
+
+  // The scroll bar comes or goes at the next `resize`.
+  setTouch(isTouch) {
+    this.isTouch = isTouch;
+    return this.tab.send("Emulation.setTouchEmulationEnabled", { enabled: isTouch });
   }
 
   drawn() {
