@@ -58,6 +58,10 @@ h1 { color: var(--ink); font-size: clamp(1.7rem, 4vw, 2.4rem); font-style: itali
 
 .workshop { padding: 8px 22px 18px; border: 1px solid #e2d8b8; border-radius: 22px; background: #fffdf5 }
 .workshop > header { margin-bottom: 14px; border-bottom: 1px solid #e2d8b8 }
+
+/* The count has room for a full leg's. If it grew, its row could wrap and push the bench down. */
+#peg-count { width: 9ch; text-align: end; white-space: nowrap }
+
 .workshop .stack { gap: 10px }
 .workshop [role="tab"] { min-height: 46px; font: 700 1.3rem var(--font-heading) }
 
@@ -65,5 +69,6 @@ h1 { color: var(--ink); font-size: clamp(1.7rem, 4vw, 2.4rem); font-style: itali
   main { gap: 14px; padding: 12px 10px 32px }
   .workshop { padding: 4px 12px 14px }
   .workshop > header { flex-wrap: wrap-reverse; row-gap: 0 }
+  .workshop > header .ghost { padding-inline: 5px }
   .console { gap: 12px 6px; padding: 12px }
 }

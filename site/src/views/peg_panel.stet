@@ -48,9 +48,15 @@ pub view PegPanel() {
         </div>
       </div>
     </div>
-    <p id="hint" role="status">
-      if hand.changed_nothing { <strong>{excuse(hand.tool)}</strong> } else { {hand.tool.hint} }
-    </p>
+    <div class="hints">
+      <p id="hint" role="status">
+        if hand.changed_nothing { <strong>{excuse(hand.tool)}</strong> } else { {hand.tool.hint} }
+      </p>
+      for tool in Tool.all {
+        <span data-room-for={tool.hint}></span>
+        <strong data-room-for={excuse(tool)}></strong>
+      }
+    </div>
     <Bench frame={@frame}/>
   </div>
 }
