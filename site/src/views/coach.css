@@ -24,3 +24,7 @@ p { margin: 0 }
   .coach { grid-template: "outcome" "marks" "best" / minmax(0, 1fr); min-height: 152px; padding: 0 12px; text-align: center }
   #outcome { display: flex; align-items: center; justify-content: center; font-size: 0.9rem }
 }
+
+@media (width < 340px) {
+  .coach { padding: 0 2px }
+}

@@ -8,6 +8,11 @@ button:hover { background: #ffffff1a }
 .pace { display: flex; flex: 1 1 15rem; align-items: center; gap: 8px; padding-inline: 8px; color: var(--ivory); font-size: 1.3rem }
 .pace input { flex: 1; min-width: 11rem }
 
+/* A button keeps its width when it turns to Stop. */
+@media (width >= 1200px) {
+  button { width: 8rem; padding-inline: 0 }
+}
+
 @media (width < 1200px) {
   .transport { flex-basis: 100% }
   button { flex: 1 }
