@@ -45,6 +45,12 @@ main > header {
 
 main > header > * { margin: 0 }
 
+/* The warning comes at her first press, so it takes the introduction's room and moves nothing. */
+.intro { position: relative }
+.intro p { margin: 0 }
+.intro:has(.alert) > :first-child { visibility: hidden }
+.intro .alert { position: absolute; inset: 0 0 auto; padding-block: 2px }
+
 h1 { color: var(--ink); font-size: clamp(1.7rem, 4vw, 2.4rem); font-style: italic }
 
 .fiddle {

@@ -53,20 +53,22 @@ view Page() {
   <main class="light" style.min-height="{foot.least_height}px" on.keydown={press_key(event)}>
     <header>
       <h1>"The Grasshopper’s Fiddle"</h1>
-      <p>
-        "A grasshopper sings by scraping a row of tiny pegs across its wing. Drag the leg and listen."
-      </p>
+      <div class="intro">
+        <p>
+          "A grasshopper sings by scraping a row of tiny pegs across its wing. Drag the leg and listen."
+        </p>
+        if player.audio is :missing {
+          <p class="alert warning" role="alert">
+            "This browser can’t make sound, but you can still watch the clicks."
+          </p>
+        }
+      </div>
     </header>
     <section class="fiddle" aria-label="Play">
       <Stage/>
       <div class="console dark"><Readout/><Transport/></div>
       <Coach/>
     </section>
-    if player.audio is :missing {
-      <p class="alert warning" role="alert">
-        "This browser can’t make sound, but you can still watch the clicks."
-      </p>
-    }
     <Workshop/>
   </main>
 }
