@@ -1,5 +1,8 @@
 # Reviews
 
+The bugs in these two reviews have since been mended, and the owner has settled their questions.
+README.md says what holds today.
+
 ## 2027-01-08, a second look after "Press a note to hear it"
 
 I found four bugs, all in changing the pegs or the tune. Each makes a change that she didn't ask for,
