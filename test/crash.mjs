@@ -3,8 +3,8 @@
 import assert from "node:assert/strict";
 import { test } from "node:test";
 import { setTimeout as sleep } from "node:timers/promises";
-import { startChromium } from "./chromium.mjs";
-import { takeHold } from "./hand.mjs";
+import { startChromium } from "./helpers/chromium.mjs";
+import { takeHold } from "./helpers/hand.mjs";
 
 // This runs inside the page, and counts what it's waiting on the disk for.
 function watchDisk() {
@@ -44,7 +44,7 @@ test("the pegs, the tune and her best outlast a browser that's killed", async (t
   const hand = await takeHold(before);
   for (let place = 10; place <= 1000; place += 10) {
     await hand.report([{ place, time: performance.now() }]);
-    await before.text("#outcome");
+    await before.drawn();
   }
   await settle(before);
   const best = await before.text("#best");

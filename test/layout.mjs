@@ -3,9 +3,8 @@
 // each time that it says something new, and then lays out every copy at each width.
 import assert from "node:assert/strict";
 import { after, before, test } from "node:test";
-import { startChromium } from "./chromium.mjs";
-import { takeHold } from "./hand.mjs";
-import { openScreen } from "./screen.mjs";
+import { startChromium } from "./helpers/chromium.mjs";
+import { takeHold } from "./helpers/hand.mjs";
 
 let chromium;
 
@@ -26,19 +25,15 @@ function keepCopies() {
   copier.observe(document.querySelector("main"), changes);
 }
 
-async function tryEverything(screen) {
-  const { tab } = screen;
-  const press = async (...buttons) => {
-    for (const words of buttons) await screen.press(words);
-  };
+async function tryEverything(tab) {
   const until = async (selector, words) => {
     for (let i = 0; !(await tab.text(selector)).includes(words); i++) {
       assert.ok(i < 1000, `The page never said "${words}".`);
     }
   };
   const useTool = async (...parts) => {
-    const { x, y, width } = await screen.center("#bench");
-    await screen.drag(parts.map((part) => ({ x: x + part * width, y: y + 20 })));
+    const { x, y, width } = await tab.center("#bench");
+    await tab.drag(parts.map((part) => ({ x: x + part * width, y: y + 20 })));
   };
 
   // With no sound, in both panels.
@@ -46,51 +41,51 @@ async function tryEverything(screen) {
     window.SoundCard = AudioContext;
     delete window.AudioContext;
   });
-  await press("Cut a tune", "A", "Draw the pegs");
+  await tab.press("Cut a tune", "A", "Draw the pegs");
   await until("main", "can’t make sound");
   await tab.run(() => void (window.AudioContext = SoundCard));
 
   // Each hint and excuse, and each length of the count of pegs.
-  await press("Clear the leg", "Practice");
+  await tab.press("Clear the leg", "Practice");
   for (const tool of ["Rub out", "Crowd", "Spread", "Draw", "Draw"]) {
-    await press(tool);
+    await tab.press(tool);
     await useTool(0.5);
   }
   await useTool(0.5, 0.52, 0.6, 1, 0);
 
   // Each kind of sound, and a count of clicks that's over 100,000.
-  await press("Backward");
+  await tab.press("Backward");
   await until("#sound", "The note");
   const flicks = await takeHold(tab);
   await flicks.moveWithinOneFrame(Array(30).fill([1000, -1000]).flat());
   await flicks.letGoAt(-1000);
   await until("#sound", "Quiet");
-  await press("Even");
+  await tab.press("Even");
   for (const [pace, words] of [[-66, "Click!"], [-36, "Separate clicks"], [-6, "A rattle"]]) {
     await tab.run((value) => {
       const slider = Object.assign(document.querySelector(".pace input"), { value });
       slider.dispatchEvent(new Event("input", { bubbles: true }));
     }, pace);
-    await press("Play");
+    await tab.press("Play");
     await until("#sound", words);
-    await press("Stop");
+    await tab.press("Stop");
   }
 
   // A try that ends with the longest reason, and one with the longest result.
-  await press("Cut a tune", "New tune", "Practice");
-  await screen.write("G#' ".repeat(17));
-  await press("Cut the pegs", "Practice");
+  await tab.press("Cut a tune", "New tune", "Practice");
+  await tab.writeTune("G#' ".repeat(17));
+  await tab.press("Cut the pegs", "Practice");
   await until("#outcome", "Follow the firefly");
   const hand = await takeHold(tab);
   for (let place = 10; place <= 1000; place += 10) {
     await hand.report([{ place, time: performance.now() }]);
-    await screen.drawn();
+    await tab.drawn();
   }
   await hand.letGoAt(1000);
   await until("#outcome", "notes were steady");
-  await press("Draw the pegs", "Practice");
+  await tab.press("Draw the pegs", "Practice");
   await until("#outcome", "Follow the firefly");
-  await press("Play", "Stop");
+  await tab.press("Play", "Stop");
 }
 
 // This runs inside the page, and names each thing that isn't in the same place in all the copies.
@@ -109,18 +104,18 @@ function findMovers() {
 }
 
 test("at any width, no words move the bench, the piano or the buttons under the stage", async (t) => {
-  const screen = await openScreen(t, chromium, 1280, 1000, false);
-  await screen.tab.run(keepCopies);
-  await tryEverything(screen);
-  await screen.tab.run(() => copier.disconnect());
+  const tab = await chromium.openScreen(t, 1280, 1000, { isTouch: false });
+  await tab.run(keepCopies);
+  await tryEverything(tab);
+  await tab.run(() => copier.disconnect());
 
   // A finger gets larger buttons, and a mouse gets a scroll bar.
   const faults = [];
   for (const isTouch of [false, true]) {
-    await screen.setTouch(isTouch);
+    await tab.setTouch(isTouch);
     for (let width = 320; width <= 1280; width += width < 800 ? 10 : 40) {
-      await screen.resize(width, 720);
-      const movers = await screen.tab.run(findMovers);
+      await tab.resize(width, 720);
+      const movers = await tab.run(findMovers);
       if (movers.length) faults.push(`${isTouch ? "finger" : "mouse"}, ${width}: ${movers}`);
     }
   }

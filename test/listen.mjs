@@ -3,9 +3,9 @@
 // test can't hear past the Speaker port.
 import assert from "node:assert/strict";
 import { after, before, test } from "node:test";
-import { startChromium } from "./chromium.mjs";
-import { cutTune, slid, takeHold } from "./hand.mjs";
-import { findClicks, holdCard, openStudio, record, wait } from "./studio.mjs";
+import { startChromium } from "./helpers/chromium.mjs";
+import { cutTune, slid, takeHold } from "./helpers/hand.mjs";
+import { findClicks, holdCard, openStudio, record, wait } from "./helpers/studio.mjs";
 
 let chromium, oneClick;
 

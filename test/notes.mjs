@@ -2,9 +2,9 @@
 // Presses notes on the built page, and compares what comes out of Web Audio with what Play makes.
 import assert from "node:assert/strict";
 import { after, before, test } from "node:test";
-import { startChromium } from "./chromium.mjs";
-import { cutTune } from "./hand.mjs";
-import { findClicks, openStudio, record, wait } from "./studio.mjs";
+import { startChromium } from "./helpers/chromium.mjs";
+import { cutTune } from "./helpers/hand.mjs";
+import { findClicks, openStudio, record, wait } from "./helpers/studio.mjs";
 
 let chromium, oneClick;
 

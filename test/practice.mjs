@@ -2,9 +2,9 @@
 // Practices whole tunes on the built page, with a mouse's many reports, and listens to the clicks.
 import assert from "node:assert/strict";
 import { after, before, test } from "node:test";
-import { startChromium } from "./chromium.mjs";
-import { cutTune, takeHold } from "./hand.mjs";
-import { findClicks, openStudio, record, wait } from "./studio.mjs";
+import { startChromium } from "./helpers/chromium.mjs";
+import { cutTune, takeHold } from "./helpers/hand.mjs";
+import { findClicks, openStudio, record, wait } from "./helpers/studio.mjs";
 
 let chromium, oneClick;
 

@@ -2,7 +2,7 @@
 // Ends a press in ways that a page test can't.
 import assert from "node:assert/strict";
 import { after, before, test } from "node:test";
-import { startChromium } from "./chromium.mjs";
+import { startChromium } from "./helpers/chromium.mjs";
 
 let chromium;
 
@@ -12,7 +12,7 @@ after(() => chromium?.close());
 test("a mouse whose release was never reported rubs nothing out as it hovers", async () => {
   const tab = await chromium.open();
   await tab.click("[aria-label=Tool] button:nth-of-type(2)");
-  const { x, y, width } = await tab.box("#bench");
+  const { x, y, width } = await tab.reveal("#bench");
   await tab.mouse("mousePressed", x + 20, y + 200);
   await tab.send("Input.dispatchMouseEvent", { type: "mouseMoved", x: x + width - 20, y: y + 200 });
   assert.equal(await tab.text("#peg-count"), "552 pegs");
@@ -32,13 +32,12 @@ const endings = {
 const uses = ["Scrape", "Draw", "Rub out", "Crowd", "Spread"];
 
 // The pegs, and whether the leg is held, after long enough for a tool that's down to have worked.
-const look = (tab) =>
-  tab.run(async () => {
-    await new Promise((resolve) => setTimeout(resolve, 80));
-    for (const _ of [1, 2]) await new Promise(requestAnimationFrame);
-    const pegs = document.querySelector(".pegs").getAttribute("d");
-    return { pegs, isHeld: document.querySelector(".held") !== null };
-  });
+async function look(tab) {
+  await tab.run(() => new Promise((resolve) => setTimeout(resolve, 80)));
+  await tab.drawn();
+  const isHeld = (await tab.boxes(".held")).length > 0;
+  return { pegs: await tab.attribute(".pegs", "d"), isHeld };
+}
 
 for (const [tool, use] of uses.entries()) {
   for (const [ending, events] of Object.entries(endings)) {
@@ -46,7 +45,7 @@ for (const [tool, use] of uses.entries()) {
       const tab = await chromium.open();
       t.after(() => tab.send("Page.close"));
       if (tool) await tab.click(`[aria-label=Tool] button:nth-of-type(${tool})`);
-      const y = (await tab.box(tool ? "#bench" : "#stage")).y + 100;
+      const y = (await tab.reveal(tool ? "#bench" : "#stage")).y + 100;
       const send = (x, event) => tab.send("Input.dispatchMouseEvent", { x, y, ...event });
       const untouched = await look(tab);
       await tab.mouse("mousePressed", 900, y);

@@ -2,71 +2,70 @@
 // A finger on the stage or the bench can't scroll the page, so they have to leave it room.
 import assert from "node:assert/strict";
 import { after, before, test } from "node:test";
-import { startChromium } from "./chromium.mjs";
-import { slid } from "./hand.mjs";
-import { openScreen } from "./screen.mjs";
+import { startChromium } from "./helpers/chromium.mjs";
+import { slid } from "./helpers/hand.mjs";
 
 let chromium;
 
 before(async () => (chromium = await startChromium()));
 after(() => chromium?.close());
 
-const pegsOf = ({ tab }) => tab.run(() => document.querySelector(".pegs").getAttribute("d"));
+const pegsOf = (tab) => tab.attribute(".pegs", "d");
 
 // Swipes up or down from a point, and gives how far that scrolled the page.
-async function swipe(screen, start, step) {
-  const scrolled = () => screen.tab.run(() => scrollY);
+async function swipe(tab, start, step) {
+  const scrolled = () => tab.run(() => scrollY);
   const before = await scrolled();
   const moves = [0, 1, 2, 3, 4, 5].map((i) => ({ ...start, y: start.y + i * step }));
 
   // The finger rests before it lifts, so that the page doesn't coast.
-  await screen.drag([...moves, ...Array(5).fill(moves.at(-1))]);
+  await tab.drag([...moves, ...Array(5).fill(moves.at(-1))]);
   return Math.abs((await scrolled()) - before);
 }
 
 for (const [width, height, tallest] of [[667, 375, 331], [640, 360, 316], [568, 320, 276]]) {
   test(`at ${width} by ${height}, a swipe just off the bench only scrolls`, async (t) => {
-    const screen = await openScreen(t, chromium, width, height);
-    for (const picture of await screen.boxes("#stage, #bench")) {
+    const tab = await chromium.openScreen(t, width, height);
+    for (const picture of await tab.boxes("#stage, #bench")) {
       assert.ok(picture.height <= tallest, `One is ${picture.height} pixels tall.`);
     }
 
     // A browser hands a touch that only just misses to whatever it's near.
-    const before = await pegsOf(screen);
+    const before = await pegsOf(tab);
     for (const miss of [2, 8, 20]) {
       for (const isAbove of [true, false]) {
-        const { top, bottom } = await screen.center("#bench");
+        const { top, bottom } = await tab.center("#bench");
         const y = isAbove ? top - miss : bottom + miss;
         const start = { x: width / 2, y, radiusX: 15, radiusY: 15 };
-        const scrolled = await swipe(screen, start, isAbove ? 12 : -12);
+        const scrolled = await swipe(tab, start, isAbove ? 12 : -12);
         assert.ok(scrolled > 10, `A swipe ${miss} pixels off didn't scroll.`);
-        assert.ok((await pegsOf(screen)) === before, `A swipe ${miss} pixels off changed pegs.`);
+        assert.ok((await pegsOf(tab)) === before, `A swipe ${miss} pixels off changed pegs.`);
       }
     }
   });
 
   test(`at ${width} by ${height}, one drag of the leg plays all of it`, async (t) => {
-    const screen = await openScreen(t, chromium, width, height);
-    await screen.tab.click(".wake");
-    const stage = await screen.center("#stage");
-    const handle = await screen.middle(".handle");
-    await screen.drag([handle, { x: stage.x + 2, y: handle.y }]);
-    for (let i = 0; i < 300 && (await slid(screen.tab)) < 1000; i++) await screen.drawn();
-    assert.equal(await screen.tab.text("#count strong"), "552 clicks");
+    const tab = await chromium.openScreen(t, width, height);
+    await tab.click(".wake");
+    const stage = await tab.center("#stage");
+    const handle = await tab.middle(".handle");
+    await tab.drag([handle, { x: stage.x + 2, y: handle.y }]);
+    for (let i = 0; i < 300 && (await slid(tab)) < 1000; i++) await tab.drawn();
+    assert.equal(await tab.text("#count strong"), "552 clicks");
   });
 }
 
 test("a tap that's only just on the bench still draws", async (t) => {
-  const screen = await openScreen(t, chromium, 568, 320);
-  await screen.press("Clear the leg");
-  const { top, bottom } = await screen.center("#bench");
-  await screen.tap({ x: 250, y: top + 3, radiusX: 15, radiusY: 15 });
-  await screen.tap({ x: 300, y: bottom - 3, radiusX: 15, radiusY: 15 });
-  assert.equal(await screen.tab.text("#peg-count"), "2 pegs");
+  const tab = await chromium.openScreen(t, 568, 320);
+  await tab.press("Clear the leg");
+  const { top, bottom } = await tab.center("#bench");
+  await tab.tap({ x: 250, y: top + 3, radiusX: 15, radiusY: 15 });
+  await tab.tap({ x: 300, y: bottom - 3, radiusX: 15, radiusY: 15 });
+  assert.equal(await tab.text("#peg-count"), "2 pegs");
 });
 
 // The height on the screen of a name's letters: on the stage, beside a lane, and on the bench's leg.
-const nameSizes = ({ tab }) =>
+const nameSizes = (tab) =>
   tab.run(() =>
     ["#stage .note-name", "#bench text", "#bench .note-name"].map((selector) => {
       const name = document.querySelector(selector);
@@ -75,24 +74,24 @@ const nameSizes = ({ tab }) =>
   );
 
 test("any short screen has room to scroll, whole pictures, and names that can be read", async (t) => {
-  const screen = await openScreen(t, chromium, 390, 844);
-  const upright = await nameSizes(screen);
+  const tab = await chromium.openScreen(t, 390, 844);
+  const upright = await nameSizes(tab);
   const faults = [];
   for (const width of [568, 600, 667, 699, 700, 740, 844, 932, 1024, 1199, 1200, 1400]) {
     for (const height of [320, 343, 359, 360, 390, 430, 473, 499]) {
-      await screen.resize(width, height);
+      await tab.resize(width, height);
       const check = (isRight, fault) => isRight || faults.push(`${width} by ${height}: ${fault}`);
-      const [stage, glass, bench] = await screen.boxes("#stage, .rim, #bench");
+      const [stage, glass, bench] = await tab.boxes("#stage, .rim, #bench");
       check(Math.max(stage.height, bench.height) <= height - 44, "no room to scroll");
       check(glass.top >= stage.top, "the glass is cut off");
-      check((await nameSizes(screen)).every((size, i) => size >= upright[i]), "small names");
+      check((await nameSizes(tab)).every((size, i) => size >= upright[i]), "small names");
     }
   }
   assert.deepEqual(faults, []);
 });
 
 test("upright phones, tablets and desktops have pictures of their full size", async (t) => {
-  const screen = await openScreen(t, chromium, 390, 844);
+  const tab = await chromium.openScreen(t, 390, 844);
   for (const [width, height, ...sizes] of [
     [320, 568, "300 by 179", "274 by 181"],
     [390, 844, "370 by 221", "344 by 227"],
@@ -100,8 +99,8 @@ test("upright phones, tablets and desktops have pictures of their full size", as
     [1280, 800, "1200 by 430", "1154 by 346"],
     [1366, 600, "1200 by 430", "1154 by 346"],
   ]) {
-    await screen.resize(width, height);
-    const boxes = await screen.boxes("#stage, #bench");
+    await tab.resize(width, height);
+    const boxes = await tab.boxes("#stage, #bench");
     assert.deepEqual(boxes.map((it) => `${Math.round(it.width)} by ${Math.round(it.height)}`), sizes);
   }
 });

@@ -3,8 +3,7 @@
 // go by places on the screen.
 import assert from "node:assert/strict";
 import { after, before, test } from "node:test";
-import { startChromium } from "./chromium.mjs";
-import { openScreen } from "./screen.mjs";
+import { startChromium } from "./helpers/chromium.mjs";
 
 let chromium;
 
@@ -15,19 +14,19 @@ const foot = 100_000;
 
 for (const [width, height] of [[390, 844], [360, 640], [768, 1024]]) {
   test(`at ${width} by ${height}, taps on one spot stay on Take back, and on a key`, async (t) => {
-    const screen = await openScreen(t, chromium, width, height);
+    const tab = await chromium.openScreen(t, width, height);
     const tapOften = async (spot, count) => {
-      for (let i = 0; i < count; i++) await screen.tap(spot);
-      return screen.tune();
+      for (let i = 0; i < count; i++) await tab.tap(spot);
+      return tab.tune();
     };
-    await screen.press("Cut a tune");
-    await screen.scrollTo(foot);
-    const takeBack = await screen.middle(".marks button:nth-of-type(3)");
+    await tab.press("Cut a tune");
+    await tab.scrollTo(foot);
+    const takeBack = await tab.middle(".marks button:nth-of-type(3)");
     assert.equal(await tapOften(takeBack, 10), "C C G G A A");
     assert.equal(await tapOften(takeBack, 6), "");
 
-    const key = await screen.tab.box(".key");
-    await screen.drawn();
+    const key = await tab.reveal(".key");
+    await tab.drawn();
     const lowC = { x: key.x + 12, y: key.bottom - 20 };
     assert.equal(await tapOften(lowC, 20), "C ".repeat(20).trim());
   });
@@ -42,53 +41,53 @@ const screens = [[320, 568], [568, 320], [540, 720], [768, 1024], [1024, 768], [
 
 for (const [width, height] of screens) {
   test(`at ${width} by ${height}, the piano stays put however the tune changes`, async (t) => {
-    const screen = await openScreen(t, chromium, width, height, width < 1000);
-    await screen.press("Cut a tune");
+    const tab = await chromium.openScreen(t, width, height, { isTouch: width < 1000 });
+    await tab.press("Cut a tune");
     for (const change of [...tunes, ...buttons]) {
       // This is as far down as she can be, with the piano's buttons in sight.
-      await screen.scrollTo(0);
-      await screen.scrollTo((await screen.box(".marks")).y);
-      const before = await screen.boxes(".piano button");
-      await (tunes.includes(change) ? screen.write(change) : screen.press(change));
-      const after = await screen.boxes(".piano button");
+      await tab.scrollTo(0);
+      await tab.scrollTo((await tab.box(".marks")).y);
+      const before = await tab.boxes(".piano button");
+      await (tunes.includes(change) ? tab.writeTune(change) : tab.press(change));
+      const after = await tab.boxes(".piano button");
       assert.deepEqual(after, before, `It moved at "${change}".`);
     }
   });
 }
 
 test("the room that a long tune leaves is given up once she has scrolled back", async (t) => {
-  const screen = await openScreen(t, chromium, 390, 844);
-  await screen.press("Cut a tune");
-  const before = await screen.box("main");
-  const twinkle = await screen.tune();
-  await screen.write(tunes[0]);
-  await screen.scrollTo(foot);
-  await screen.write(twinkle);
-  await screen.scrollTo(0);
-  assert.deepEqual(await screen.box("main"), before);
+  const tab = await chromium.openScreen(t, 390, 844);
+  await tab.press("Cut a tune");
+  const before = await tab.box("main");
+  const twinkle = await tab.tune();
+  await tab.writeTune(tunes[0]);
+  await tab.scrollTo(foot);
+  await tab.writeTune(twinkle);
+  await tab.scrollTo(0);
+  assert.deepEqual(await tab.box("main"), before);
 });
 
 // Draws from one end of the leg to the other, in a lane that's counted up from the lowest C.
-async function drawLevelLine(screen, lane) {
-  const { x, y, width, height } = (await screen.boxes("#bench > g > rect[opacity]"))[lane];
+async function drawLevelLine(tab, lane) {
+  const { x, y, width, height } = (await tab.boxes("#bench > g > rect[opacity]"))[lane];
 
   // It starts slowly, so that the count has one, two, three and then four digits.
   const parts = [0, 0.005, 0.03, 0.06, 0.2, 0.5, 0.9, 1];
-  await screen.drag(parts.map((part) => ({ x: x + part * width, y: y + height / 2 })));
+  await tab.drag(parts.map((part) => ({ x: x + part * width, y: y + height / 2 })));
 }
 
 for (const isTouch of [true, false]) {
   for (const width of [540, 320, 548, 568, 700, 1280]) {
     const pointer = isTouch ? "finger" : "mouse";
     test(`at ${width} by 720, a ${pointer}'s level line along G is all G`, async (t) => {
-      const screen = await openScreen(t, chromium, width, 720, isTouch);
-      await screen.press("Clear the leg");
-      const before = await screen.center("#bench");
-      await drawLevelLine(screen, 4);
-      assert.deepEqual(await screen.box("#bench"), before, "The bench moved.");
+      const tab = await chromium.openScreen(t, width, 720, { isTouch });
+      await tab.press("Clear the leg");
+      const before = await tab.center("#bench");
+      await drawLevelLine(tab, 4);
+      assert.deepEqual(await tab.box("#bench"), before, "The bench moved.");
 
       // The chart has a dot for each gap, and G's lane is at 118.
-      const dots = await screen.tab.run(() => document.querySelector(".crowding").getAttribute("d"));
+      const dots = await tab.attribute(".crowding", "d");
       const heights = dots.match(/[\d.]+(?=h)/g);
       assert.ok(heights.length > 775 && heights.every((height) => height === "118.0"));
     });

@@ -2,8 +2,7 @@
 // The browser has an undo of its own for a field, which knows nothing of the piano or the songs.
 import assert from "node:assert/strict";
 import { after, before, test } from "node:test";
-import { startChromium } from "./chromium.mjs";
-import { openScreen } from "./screen.mjs";
+import { startChromium } from "./helpers/chromium.mjs";
 
 let chromium;
 
@@ -13,23 +12,23 @@ after(() => chromium?.close());
 const [ctrl, meta, shift] = [2, 4, 8];
 
 // `command` is what the browser does for that key, unless the page takes it.
-const key = (key, modifiers, command, code = `Key${key.toUpperCase()}`) => async ({ tab }) => {
+const key = (key, modifiers, command, code = `Key${key.toUpperCase()}`) => async (tab) => {
   const event = { key, code, modifiers };
   await tab.send("Input.dispatchKeyEvent", { type: "keyDown", ...event, commands: [command] });
   await tab.send("Input.dispatchKeyEvent", { type: "keyUp", ...event });
 };
-const type = (text) => ({ tab }) => tab.send("Input.insertText", { text });
-const button = (words) => (screen) => screen.press(words);
-const exec = (command) => ({ tab }) => tab.run((command) => document.execCommand(command), command);
+const type = (text) => (tab) => tab.send("Input.insertText", { text });
+const button = (words) => (tab) => tab.press(words);
+const exec = (command) => (tab) => tab.run((command) => document.execCommand(command), command);
 const nothing = () => {};
 
 const edits = {
   "type D": type(" D"),
   "type E": type(" E"),
   "Backspace": key("Backspace", 0, "deleteBackward", "Backspace"),
-  "type over": async (screen) => {
-    await key("a", ctrl, "selectAll")(screen);
-    await type("C")(screen);
+  "type over": async (tab) => {
+    await key("a", ctrl, "selectAll")(tab);
+    await type("C")(tab);
   },
   "G": button("G"),
   "Take back": button("Take back"),
@@ -54,14 +53,14 @@ const undos = {
 };
 
 // Acts with the caret at the tune's end, and gives what the workshop then shows.
-async function act(screen, action) {
-  await screen.tab.run(() => {
+async function act(tab, action) {
+  await tab.run(() => {
     const field = document.querySelector(".writing input");
     field.focus();
     field.setSelectionRange(field.value.length, field.value.length);
   });
-  await action(screen);
-  return [await screen.tab.text(".workshop"), await screen.tune()];
+  await action(tab);
+  return [await tab.text(".workshop"), await tab.tune()];
 }
 
 for (const seed of [1, 2, 3, 4]) {
@@ -69,10 +68,10 @@ for (const seed of [1, 2, 3, 4]) {
     let state = seed;
     const oneOf = (choices) => choices[(state = (state * 48271) % 2147483647) % choices.length];
     const [byKeys, byButtons] = [
-      await openScreen(t, chromium, 1280, 1000, false),
-      await openScreen(t, chromium, 1280, 1000, false),
+      await chromium.openScreen(t, 1280, 1000, { isTouch: false }),
+      await chromium.openScreen(t, 1280, 1000, { isTouch: false }),
     ];
-    for (const screen of [byKeys, byButtons]) await screen.press("Cut a tune");
+    for (const tab of [byKeys, byButtons]) await tab.press("Cut a tune");
 
     const steps = [];
     while (steps.length < 60) {

@@ -6,6 +6,7 @@ import { createServer } from "node:http";
 import { tmpdir } from "node:os";
 import { extname, join } from "node:path";
 import { setTimeout as sleep } from "node:timers/promises";
+import { Tab, sourceOfCall } from "./tab.mjs";
 
 const { SITE, CHROME, CHROME_PATH, STET_NO_BROWSER_SANDBOX } = process.env;
 const contentTypes = { ".html": "text/html", ".js": "text/javascript", ".css": "text/css" };
@@ -74,7 +75,8 @@ export async function startChromium(moreFlags = []) {
     const { sessionId } = await send("Target.attachToTarget", { targetId, flatten: true });
     const tab = new Tab((method, params) => send(method, params, sessionId));
     await tab.send("Page.enable");
-    await tab.send("Page.addScriptToEvaluateOnNewDocument", { source: call(setUp, [settings]) });
+    const source = sourceOfCall(setUp, [settings]);
+    await tab.send("Page.addScriptToEvaluateOnNewDocument", { source });
     await tab.send("Page.navigate", { url: `http://127.0.0.1:${server.address().port}/` });
     while (!(await tab.run(() => document.querySelector("main") !== null))) await sleep(20);
     return tab;
@@ -86,6 +88,15 @@ export async function startChromium(moreFlags = []) {
     async open(setUp, settings) {
       const { browserContextId } = await send("Target.createBrowserContext");
       return openIn(browserContextId, setUp, settings);
+    },
+
+    // Opens the page on a screen of this size, and closes it when the test `t` ends.
+    async openScreen(t, width, height, { isTouch = true } = {}) {
+      const tab = await this.open();
+      t.after(() => tab.send("Page.close"));
+      await tab.setTouch(isTouch);
+      await tab.resize(width, height);
+      return tab;
     },
 
     // Opens the page with the storage that's kept on the disk.
@@ -104,46 +115,4 @@ export async function startChromium(moreFlags = []) {
       await rm(profile, { recursive: true, force: true, maxRetries: 10 });
     },
   };
-}
-
-const call = (code, args) => `(${code})(...${JSON.stringify(args)})`;
-
-class Tab {
-  constructor(send) {
-    this.send = send;
-  }
-
-  // Calls a function inside the page.
-  async run(code, ...args) {
-    const request = { expression: call(code, args), awaitPromise: true, returnByValue: true };
-    const { result, exceptionDetails } = await this.send("Runtime.evaluate", request);
-    if (exceptionDetails) throw new Error(exceptionDetails.exception.description);
-    return result.value;
-  }
-
-  box(selector) {
-    return this.run((selector) => {
-      const element = document.querySelector(selector);
-      element.scrollIntoView({ block: "nearest", behavior: "instant" });
-      return element.getBoundingClientRect().toJSON();
-    }, selector);
-  }
-
-  // An element's text, once the page has been drawn again.
-  text(selector) {
-    return this.run(async (selector) => {
-      for (const _ of [1, 2]) await new Promise(requestAnimationFrame);
-      return document.querySelector(selector).textContent;
-    }, selector);
-  }
-
-  mouse(type, x, y) {
-    return this.send("Input.dispatchMouseEvent", { type, x, y, button: "left", clickCount: 1 });
-  }
-
-  async click(selector) {
-    const { x, y, width, height } = await this.box(selector);
-    await this.mouse("mousePressed", x + width / 2, y + height / 2);
-    await this.mouse("mouseReleased", x + width / 2, y + height / 2);
-  }
 }

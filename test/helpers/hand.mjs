@@ -3,7 +3,7 @@ import { wait } from "./studio.mjs";
 
 // Presses near the stage's right edge. Places are in thousandths of the leg, to the left of there.
 export async function takeHold(tab) {
-  const stage = await tab.box("#stage");
+  const stage = await tab.reveal("#stage");
   const xOf = (place) => stage.x + ((1100 - place) * stage.width) / 1200;
   const y = stage.y + stage.height / 2;
   await tab.mouse("mousePressed", xOf(0), y);
