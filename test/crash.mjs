@@ -3,8 +3,10 @@
 import assert from "node:assert/strict";
 import { test } from "node:test";
 import { setTimeout as sleep } from "node:timers/promises";
-import { startChromium } from "./helpers/chromium.mjs";
+import { useChromium } from "./helpers/chromium.mjs";
 import { takeHold } from "./helpers/hand.mjs";
+
+const chromium = await useChromium();
 
 // This runs inside the page, and counts what it's waiting on the disk for.
 function watchDisk() {
@@ -28,9 +30,7 @@ async function settle(tab) {
   while (await tab.run(() => diskJobs > 0));
 }
 
-test("the pegs, the tune and her best outlast a browser that's killed", async (t) => {
-  const chromium = await startChromium();
-  t.after(() => chromium.close());
+test("the pegs, the tune and her best outlast a browser that's killed", async () => {
   const openTunePanel = async () => {
     const tab = await chromium.openOnDisk(watchDisk);
     await tab.click("[role=tab]:last-of-type");
@@ -42,10 +42,7 @@ test("the pegs, the tune and her best outlast a browser that's killed", async (t
   await before.click("[role=tabpanel] button.small:nth-of-type(4)");
   await before.click(".practice");
   const hand = await takeHold(before);
-  for (let place = 10; place <= 1000; place += 10) {
-    await hand.report([{ place, time: performance.now() }]);
-    await before.drawn();
-  }
+  await hand.strokeWholeLeg();
   await settle(before);
   const best = await before.text("#best");
   await chromium.crash();

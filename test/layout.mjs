@@ -2,14 +2,11 @@
 // Words that wrap can push a control away at just a few widths. So this keeps a copy of the page
 // each time that it says something new, and then lays out every copy at each width.
 import assert from "node:assert/strict";
-import { after, before, test } from "node:test";
-import { startChromium } from "./helpers/chromium.mjs";
+import { test } from "node:test";
+import { useChromium } from "./helpers/chromium.mjs";
 import { takeHold } from "./helpers/hand.mjs";
 
-let chromium;
-
-before(async () => (chromium = await startChromium()));
-after(() => chromium?.close());
+const chromium = await useChromium();
 
 // This runs inside the page. Numbers of one length count as the same words.
 function keepCopies() {
@@ -77,10 +74,7 @@ async function tryEverything(tab) {
   await tab.press("Cut the pegs", "Practice");
   await until("#outcome", "Follow the firefly");
   const hand = await takeHold(tab);
-  for (let place = 10; place <= 1000; place += 10) {
-    await hand.report([{ place, time: performance.now() }]);
-    await tab.drawn();
-  }
+  await hand.strokeWholeLeg();
   await hand.letGoAt(1000);
   await until("#outcome", "notes were steady");
   await tab.press("Draw the pegs", "Practice");

@@ -2,26 +2,15 @@
 // Plays the built page in Chromium, and counts the clicks in what comes out of Web Audio. A page
 // test can't hear past the Speaker port.
 import assert from "node:assert/strict";
-import { after, before, test } from "node:test";
-import { startChromium } from "./helpers/chromium.mjs";
+import { test } from "node:test";
+import { useChromium } from "./helpers/chromium.mjs";
 import { cutTune, slid, takeHold } from "./helpers/hand.mjs";
-import { findClicks, holdCard, openStudio, record, wait } from "./helpers/studio.mjs";
+import { findClicks, holdCard, openStudio, record, useStudio, wait } from "./helpers/studio.mjs";
 
-let chromium, oneClick;
-
-before(async () => {
-  chromium = await startChromium();
-  const tab = await openStudio(chromium, [1_000_000]);
-  await tab.click(".play-forward");
-  await wait(tab, 200);
-  oneClick = await record(tab);
-});
-
-after(() => chromium?.close());
+const { chromium, oneClick, heard } = await useStudio();
 
 const comb = (gap) => Array.from({ length: 10_000_000 / gap }, (_, i) => (i + 1) * gap);
 const peak = (samples) => samples.reduce((most, sample) => Math.max(most, Math.abs(sample)), 0);
-const heard = async (tab) => findClicks(await record(tab), oneClick);
 
 const [C, D, E, F, G, A] = [131, 147, 165, 175, 196, 220];
 const twinkle = [C, C, G, G, A, A, G, F, F, E, E, D, D, C];
@@ -134,10 +123,9 @@ test("piano keys that are pressed before the sound card starts don't distort", a
 
 test("a laptop with a touch screen asks for a tap, so that a first drag is heard", async (t) => {
   // In Blink's numbers, a finger is 2 and a mouse is 4.
-  const laptop = await startChromium([
+  const laptop = await useChromium(t, [
     "--blink-settings=primaryPointerType=4,availablePointerTypes=6",
   ]);
-  t.after(() => laptop.close());
   const tab = await openStudio(laptop);
   assert.ok((await tab.box(".wake")).width > 0);
 });

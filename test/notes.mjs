@@ -1,24 +1,12 @@
 #!/usr/bin/env node
 // Presses notes on the built page, and compares what comes out of Web Audio with what Play makes.
 import assert from "node:assert/strict";
-import { after, before, test } from "node:test";
-import { startChromium } from "./helpers/chromium.mjs";
+import { test } from "node:test";
 import { cutTune } from "./helpers/hand.mjs";
-import { findClicks, openStudio, record, wait } from "./helpers/studio.mjs";
+import { openStudio, useStudio, wait } from "./helpers/studio.mjs";
 
-let chromium, oneClick;
+const { chromium, heard } = await useStudio();
 
-before(async () => {
-  chromium = await startChromium();
-  const tab = await openStudio(chromium, [1_000_000]);
-  await tab.click(".play-forward");
-  await wait(tab, 200);
-  oneClick = await record(tab);
-});
-
-after(() => chromium?.close());
-
-const heard = async (tab) => findClicks(await record(tab), oneClick);
 const note = (number) => `.notes li:nth-child(${number}) button`;
 const unevenFrames = [17, 16, 33, 8];
 

@@ -1,24 +1,11 @@
 #!/usr/bin/env node
 // Practices whole tunes on the built page, with a mouse's many reports, and listens to the clicks.
 import assert from "node:assert/strict";
-import { after, before, test } from "node:test";
-import { startChromium } from "./helpers/chromium.mjs";
+import { test } from "node:test";
 import { cutTune, takeHold } from "./helpers/hand.mjs";
-import { findClicks, openStudio, record, wait } from "./helpers/studio.mjs";
+import { openStudio, useStudio, wait } from "./helpers/studio.mjs";
 
-let chromium, oneClick;
-
-before(async () => {
-  chromium = await startChromium();
-  const tab = await openStudio(chromium, [1_000_000]);
-  await tab.click(".play-forward");
-  await wait(tab, 200);
-  oneClick = await record(tab);
-});
-
-after(() => chromium?.close());
-
-const heard = async (tab) => findClicks(await record(tab), oneClick);
+const { chromium, heard } = await useStudio();
 
 // What a screen reader is given for each match.
 const read = (tab, selector) =>

@@ -1,13 +1,10 @@
 #!/usr/bin/env node
 // Ends a press in ways that a page test can't.
 import assert from "node:assert/strict";
-import { after, before, test } from "node:test";
-import { startChromium } from "./helpers/chromium.mjs";
+import { test } from "node:test";
+import { useChromium } from "./helpers/chromium.mjs";
 
-let chromium;
-
-before(async () => (chromium = await startChromium()));
-after(() => chromium?.close());
+const chromium = await useChromium();
 
 test("a mouse whose release was never reported rubs nothing out as it hovers", async () => {
   const tab = await chromium.open();

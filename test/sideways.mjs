@@ -1,14 +1,11 @@
 #!/usr/bin/env node
 // A finger on the stage or the bench can't scroll the page, so they have to leave it room.
 import assert from "node:assert/strict";
-import { after, before, test } from "node:test";
-import { startChromium } from "./helpers/chromium.mjs";
+import { test } from "node:test";
+import { useChromium } from "./helpers/chromium.mjs";
 import { slid } from "./helpers/hand.mjs";
 
-let chromium;
-
-before(async () => (chromium = await startChromium()));
-after(() => chromium?.close());
+const chromium = await useChromium();
 
 const pegsOf = (tab) => tab.attribute(".pegs", "d");
 

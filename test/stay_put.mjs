@@ -2,13 +2,10 @@
 // Nothing may move from under her finger. A page test follows a control wherever it goes, so these
 // go by places on the screen.
 import assert from "node:assert/strict";
-import { after, before, test } from "node:test";
-import { startChromium } from "./helpers/chromium.mjs";
+import { test } from "node:test";
+import { useChromium } from "./helpers/chromium.mjs";
 
-let chromium;
-
-before(async () => (chromium = await startChromium()));
-after(() => chromium?.close());
+const chromium = await useChromium();
 
 const foot = 100_000;
 

@@ -1,13 +1,10 @@
 #!/usr/bin/env node
 // The browser has an undo of its own for a field, which knows nothing of the piano or the songs.
 import assert from "node:assert/strict";
-import { after, before, test } from "node:test";
-import { startChromium } from "./helpers/chromium.mjs";
+import { test } from "node:test";
+import { useChromium } from "./helpers/chromium.mjs";
 
-let chromium;
-
-before(async () => (chromium = await startChromium()));
-after(() => chromium?.close());
+const chromium = await useChromium();
 
 const [ctrl, meta, shift] = [2, 4, 8];
 

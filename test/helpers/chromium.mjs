@@ -5,6 +5,7 @@ import { mkdtemp, readFile, rm } from "node:fs/promises";
 import { createServer } from "node:http";
 import { tmpdir } from "node:os";
 import { extname, join } from "node:path";
+import { test } from "node:test";
 import { setTimeout as sleep } from "node:timers/promises";
 import { Tab, sourceOfCall } from "./tab.mjs";
 
@@ -50,7 +51,8 @@ function connect(child) {
   };
 }
 
-export async function startChromium(moreFlags = []) {
+// Starts Chromium, and closes it when the script's tests have ended, or the one test `scope` has.
+export async function useChromium(scope = test, moreFlags = []) {
   const program = findChromium();
   const server = createServer(serve).listen(0, "127.0.0.1").unref();
   await once(server, "listening");
@@ -83,6 +85,12 @@ export async function startChromium(moreFlags = []) {
   }
 
   launch();
+  scope.after(async () => {
+    await Promise.allSettled([send("Browser.close"), exited]);
+    server.close();
+    await rm(profile, { recursive: true, force: true, maxRetries: 10 });
+  });
+
   return {
     // Opens the page with empty storage. `setUp` runs there first, and is given `settings`.
     async open(setUp, settings) {
@@ -107,12 +115,6 @@ export async function startChromium(moreFlags = []) {
       process.kill(-child.pid, "SIGKILL");
       await exited;
       launch();
-    },
-
-    async close() {
-      await Promise.allSettled([send("Browser.close"), exited]);
-      server.close();
-      await rm(profile, { recursive: true, force: true, maxRetries: 10 });
     },
   };
 }

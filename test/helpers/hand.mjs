@@ -1,4 +1,4 @@
-// What a child does to the page in the studio.
+// What a child does to the page. `dragTo` and `cutTune` step the frames, so they need the studio.
 import { wait } from "./studio.mjs";
 
 // Presses near the stage's right edge. Places are in thousandths of the leg, to the left of there.
@@ -33,9 +33,19 @@ export async function takeHold(tab) {
     }
   }
 
+  // Outside the studio, goes along the whole leg in 100 reports, on the real clock. That's slow
+  // enough for a try to be marked, though a busy machine may make it uneven.
+  async function strokeWholeLeg() {
+    for (let place = 10; place <= 1000; place += 10) {
+      await report([{ place, time: performance.now() }]);
+      await tab.drawn();
+    }
+  }
+
   return {
     report,
     dragTo,
+    strokeWholeLeg,
     moveWithinOneFrame: (places) => report(places.map((place) => ({ place, time: 0 }))),
     letGoAt: (place) => tab.mouse("mouseReleased", xOf(place), y),
   };

@@ -1,4 +1,5 @@
 // Records what the page plays, and finds the clicks in the recording.
+import { useChromium } from "./chromium.mjs";
 
 const sampleRate = 48_000;
 
@@ -58,6 +59,17 @@ function setUp({ pegs, sampleRate }) {
       return [...samples.subarray(0, samples.findLastIndex((sample) => sample !== 0) + 1)];
     },
   };
+}
+
+// Starts Chromium for a script that listens, and records one peg to learn the sound of a click.
+// `heard` gives the time of each click that a tab has played, in milliseconds.
+export async function useStudio() {
+  const chromium = await useChromium();
+  const tab = await openStudio(chromium, [1_000_000]);
+  await tab.click(".play-forward");
+  await wait(tab, 200);
+  const oneClick = await record(tab);
+  return { chromium, oneClick, heard: async (tab) => findClicks(await record(tab), oneClick) };
 }
 
 // With no `pegs`, the leg has the page's first tune.
