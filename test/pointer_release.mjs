@@ -1,5 +1,5 @@
 #!/usr/bin/env node
-// Ends a press in ways that a page test can't.
+// Lets go of the leg and of the bench's tools in ways that a page test can't.
 import assert from "node:assert/strict";
 import { test } from "node:test";
 import { useChromium } from "./helpers/chromium.mjs";

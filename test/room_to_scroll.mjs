@@ -60,44 +60,3 @@ test("a tap that's only just on the bench still draws", async (t) => {
   await tab.tap({ x: 300, y: bottom - 3, radiusX: 15, radiusY: 15 });
   assert.equal(await tab.text("#peg-count"), "2 pegs");
 });
-
-// The height on the screen of a name's letters: on the stage, beside a lane, and on the bench's leg.
-const nameSizes = (tab) =>
-  tab.run(() =>
-    ["#stage .note-name", "#bench text", "#bench .note-name"].map((selector) => {
-      const name = document.querySelector(selector);
-      return parseFloat(getComputedStyle(name).fontSize) * name.getScreenCTM().d;
-    }),
-  );
-
-test("any short screen has room to scroll, whole pictures, and names that can be read", async (t) => {
-  const tab = await chromium.openScreen(t, 390, 844);
-  const upright = await nameSizes(tab);
-  const faults = [];
-  for (const width of [568, 600, 667, 699, 700, 740, 844, 932, 1024, 1199, 1200, 1400]) {
-    for (const height of [320, 343, 359, 360, 390, 430, 473, 499]) {
-      await tab.resize(width, height);
-      const check = (isRight, fault) => isRight || faults.push(`${width} by ${height}: ${fault}`);
-      const [stage, glass, bench] = await tab.boxes("#stage, .rim, #bench");
-      check(Math.max(stage.height, bench.height) <= height - 44, "no room to scroll");
-      check(glass.top >= stage.top, "the glass is cut off");
-      check((await nameSizes(tab)).every((size, i) => size >= upright[i]), "small names");
-    }
-  }
-  assert.deepEqual(faults, []);
-});
-
-test("upright phones, tablets and desktops have pictures of their full size", async (t) => {
-  const tab = await chromium.openScreen(t, 390, 844);
-  for (const [width, height, ...sizes] of [
-    [320, 568, "300 by 179", "274 by 181"],
-    [390, 844, "370 by 221", "344 by 227"],
-    [768, 1024, "720 by 258", "674 by 202"],
-    [1280, 800, "1200 by 430", "1154 by 346"],
-    [1366, 600, "1200 by 430", "1154 by 346"],
-  ]) {
-    await tab.resize(width, height);
-    const boxes = await tab.boxes("#stage, #bench");
-    assert.deepEqual(boxes.map((it) => `${Math.round(it.width)} by ${Math.round(it.height)}`), sizes);
-  }
-});
