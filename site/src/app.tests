@@ -1,5 +1,8 @@
-import test_tabs { BrowserTab, css, open_blank_tab, open_tab }
-import ./steps { Listener, notes_on_leg, pegs, twinkle_pegs, work, workbench }
+import test_tabs { BrowserTab, css, open_tab }
+import ./steps {
+  Listener, notes_on_leg, open_on_saved, open_tune_panel, pegs, tab_with_tune, twinkle_pegs, work,
+  workbench,
+}
 
 with test_tabs
 
@@ -31,8 +34,7 @@ test "a gesture that's cut short by changing panels is kept, and can be undone" 
 }
 
 test "Undo brings back a tune that was written over" {
-  tab = open_tab("/")
-  tab.click("Cut a tune")
+  tab = open_tune_panel()
   tab.type("Your tune", "E D C")
   tab.click(each("Ode to Joy", "New tune"))
   tab.press("ctrl+z")
@@ -53,8 +55,8 @@ test "typing over a tune is a step of its own, and so is typing after a piano ke
 
 // Writes `C D E` on a new tune.
 fn tab_with_typing() -> BrowserTab {
-  tab = open_tab("/")
-  for button in ["Cut a tune", "New tune"] { tab.click(button) }
+  tab = open_tune_panel()
+  tab.click("New tune")
   tab.type("Your tune", "C D E")
   tab
 }
@@ -137,10 +139,7 @@ fn pegs_and_tune(tab: BrowserTab) -> (Text?, Text) {
 test "Undo goes back through all that was made, and Redo comes forward again" (session: Session)
     with Speaker = Listener {} {
   set_time_limit(120s)
-  tab = open_blank_tab()
-  tab.store(:local, "fiddle-row", `{"pegs":[10000]}`)
-  tab.store(:local, "fiddle-tune", `"C"`)
-  tab.visit("/")
+  tab = open_on_saved(row: [10000], tune: "C")
   var made: List<(Text?, Text)> = [pegs_and_tune(tab)]
   for control in session {
     operate(tab, control)
@@ -163,20 +162,14 @@ test "Undo goes back through all that was made, and Redo comes forward again" (s
 }
 
 test "the row and the tune are still there after a reload" {
-  tab = open_tab("/")
-  tab.click("Cut a tune")
-  tab.type("Your tune", "E D C")
-  tab.click("Cut the pegs")
+  tab = tab_with_tune("E D C")
   tab.reload()
   tab.click("Cut a tune")
   expect notes_on_leg(tab) == "E D C" and tab.value("Your tune") == "E D C"
 }
 
 test "what an older version saved is kept until it's changed" {
-  tab = open_blank_tab()
-  tab.store(:local, "fiddle-row", `{"pegs":[10000]}`)
-  tab.store(:local, "fiddle-tune", `"G G"`)
-  tab.visit("/")
+  tab = open_on_saved(row: [10000], tune: "G G")
   operate(tab, :bench)
   tab.reload()
   expect pegs(tab) == [1, 500] and pegs_and_tune(tab).1 == "G G"
@@ -231,10 +224,7 @@ test "after another tab's change, Undo takes back her next one, and goes no furt
   // Only typing is ever joined to the change before it, so each control is tried on both its sides.
   (control, is_typing_next) = (each(Control.all), each(true, false))
   (key, theirs) = each(("fiddle-row", `{"pegs":[20000]}`), ("fiddle-tune", `"G G"`))
-  tab = open_blank_tab()
-  tab.store(:local, "fiddle-row", `{"pegs":[10000]}`)
-  tab.store(:local, "fiddle-tune", `"C"`)
-  tab.visit("/")
+  tab = open_on_saved(row: [10000], tune: "C")
   if is_typing_next { operate(tab, control) } else { type_on_end(tab) }
   tab.store(:unsent, key, theirs)
   before = pegs_and_tune(tab)

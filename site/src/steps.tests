@@ -1,43 +1,64 @@
 // What the page tests do to the page, and how they read it back.
-import test_tabs { BrowserTab, css, open_tab, wait }
+import test_tabs { BrowserTab, css, open_blank_tab, open_tab, wait }
 import ./rules/voice { Passage }
 import ./speaker { Speaker }
 
 pub const stage = css("#stage")
+pub const speed_slider = "Speed of the steady stroke"
+
+pub fn open_tune_panel() -> BrowserTab {
+  tab = open_tab("/")
+  tab.click("Cut a tune")
+  tab
+}
+
+// Opens the page with this tune written and cut.
+pub fn tab_with_tune(written: Str) -> BrowserTab {
+  tab = open_tune_panel()
+  tab.type("Your tune", written)
+  tab.click("Cut the pegs")
+  tab
+}
+
+// Opens the page on work that's in the area where older versions saved. The pegs' places are in
+// nanometers. Whichever part isn't given is Twinkle's.
+pub fn open_on_saved(row: List<Int>? = none, tune: Str? = none) -> BrowserTab {
+  tab = open_blank_tab()
+  if row is some(places) {
+    tab.store(:local, "fiddle-row", "\{\"pegs\":[{places.map(place => "{place}").join(",")}]}")
+  }
+
+  if tune is some(written) { tab.store(:local, "fiddle-tune", "\"{written}\"") }
+  tab.visit("/")
+  tab
+}
+
+// Moves the mouse to that far across the stage, which is 1200 wide, at the height of the leg.
+pub fn move_hand(tab: BrowserTab, x: F64) { tab.point_at(stage, x, 330.0) }
+
+// Presses the leg. Unless it's given, the place is where the handle is after Practice.
+pub fn take_hold(tab: BrowserTab, x: F64 = 1100.0) {
+  move_hand(tab, x)
+  tab.pointer_down()
+}
 
 // Drags across the stage through these points, in no time at all, and lets the leg catch up.
 pub fn scrape(tab: BrowserTab, xs: [F64]) {
-  tab.point_at(stage, xs[0], 330.0)
-  tab.pointer_down()
-  for x in xs[1..] { tab.point_at(stage, x, 330.0) }
+  take_hold(tab, x: xs[0])
+  for x in xs[1..] { move_hand(tab, x) }
   tab.pointer_up()
   wait(1s)
 }
 
-// Presses the leg where the handle is after Practice.
-pub fn take_hold(tab: BrowserTab) {
-  tab.point_at(stage, 1100.0, 330.0)
-  tab.pointer_down()
-}
-
-// Moves that hand evenly between two places, which are in pixels to the left of where it took hold.
+// Moves the hand evenly between two places, which are in pixels to the left of the handle's start.
 // `speed` is in pixels a second. The reports are few, since each one takes the test a while.
 pub fn stroke(tab: BrowserTab, from: Int, to: Int, speed: Int = 250) {
   milliseconds = (to - from).abs() * 1000 / speed
   reports = milliseconds.ceil_div(40)
   for report in 1..=reports {
     wait(Duration.from_ms(milliseconds / reports))
-    tab.point_at(stage, F64(1100 - from) - F64((to - from) * report) / F64(reports), 330.0)
+    move_hand(tab, F64(1100 - from) - F64((to - from) * report) / F64(reports))
   }
-}
-
-// Opens the page with this tune written and cut.
-pub fn tab_with_tune(written: Str) -> BrowserTab {
-  tab = open_tab("/")
-  tab.click("Cut a tune")
-  tab.type("Your tune", written)
-  tab.click("Cut the pegs")
-  tab
 }
 
 // How far the leg has slid, from 0 to 1000.

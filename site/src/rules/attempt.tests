@@ -1,16 +1,11 @@
 import ./hands { Device, Tenth, Waypoint, clicks_along }
-import ./lesson { lesson_for }
+import ./helpers { lesson_of }
 import ./marks { Mark }
 import ./songbook { Song }
-import ./tune { parse }
-
-fn attempt_at(written: Str) -> Attempt {
-  Attempt(lesson_for(parse(written)) else panic("too few notes"))
-}
 
 // Each move is to a pixel, at so many pixels a second. Even one that goes nowhere takes a moment.
 fn ending_of(moves: [(Int, Int)], written: Str = Song.twinkle.notes) -> Ending? {
-  var attempt = attempt_at(written)
+  var attempt = Attempt(lesson_of(written))
   var path: List<Waypoint> = [Waypoint { time: 0.0, place: 0.0 }]
   for i, (pixel, speed) in moves {
     place = F64(pixel * 10_000)
@@ -66,7 +61,7 @@ test "a wandering hand is marked if it passes the last peg before it goes back o
 }
 
 fn reason_after(happenings: [Happening]) -> Reason? {
-  var attempt = attempt_at(Song.twinkle.notes)
+  var attempt = Attempt(lesson_of(Song.twinkle.notes))
   for happening in happenings {
     if attempt.notice(happening) is some(reason) { return reason }
   }

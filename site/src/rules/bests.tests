@@ -1,7 +1,4 @@
-import ./lesson { Lesson, lesson_for }
-import ./tune { parse }
-
-fn lesson_of(written: Str) -> Lesson { lesson_for(parse(written)) else panic("too few notes") }
+import ./helpers { lesson_of }
 
 // Each of these ends a semitone higher than the one before.
 fn nth_row(n: Int) -> List<Stretch> { lesson_of("C C C C{"#".repeat(n)}").stretches() }

@@ -1,9 +1,8 @@
 import ./hands { Device, Waypoint, clicks_along }
+import ./helpers { lesson_of }
 import ./scores { Entry, score }
 import ./songbook { Song }
 import ./tune { parse }
-
-fn lesson_of(written: Str) -> Lesson { lesson_for(parse(written)) else panic("too few notes") }
 
 expect lesson_for(parse("C D E")) is none
 expect lesson_for(parse("C D E - - - - - - - - - - - - - F G")) is none

@@ -1,8 +1,8 @@
 import test_tabs { BrowserTab, css, open_tab, wait }
 import ../speaker { Speaker }
 import ../steps {
-  Listener, played, points, scrape, slid, stage, stroke, tab_with_tune, take_hold, text_of,
-  twinkle_pegs, workbench,
+  Listener, move_hand, played, points, scrape, slid, speed_slider, stage, stroke, tab_with_tune,
+  take_hold, text_of, twinkle_pegs, workbench,
 }
 
 with test_tabs, Speaker = Listener {}
@@ -24,7 +24,7 @@ fn start_try(tab: BrowserTab) {
   take_hold(tab)
 }
 
-fn jump_to(tab: BrowserTab, pixel: Int) { tab.point_at(stage, F64(1100 - pixel), 330.0) }
+fn jump_to(tab: BrowserTab, pixel: Int) { move_hand(tab, F64(1100 - pixel)) }
 
 test "Practice ends any stroke and lifts the leg in silence, and the firefly waits for a move" {
   set_time_limit(120s)
@@ -45,7 +45,7 @@ test "the firefly flies at the slider's speed as far as the handle can go, whate
   set_time_limit(120s)
   (pace, pixels) = each(("0", 500.0), ("-12", 250.0))
   tab = open_tab("/")
-  tab.type("Speed of the steady stroke", pace)
+  tab.type(speed_slider, pace)
   start_try(tab)
   wait(500ms)
   jump_to(tab, 1)

@@ -1,6 +1,8 @@
-import test_tabs { BrowserTab, css, open_blank_tab, open_tab, wait }
+import test_tabs { BrowserTab, css, open_tab, wait }
 import ../speaker { Speaker }
-import ../steps { Listener, notes_on_leg, pegs, played, points, scrape, text_of, work, workbench }
+import ../steps {
+  Listener, notes_on_leg, open_on_saved, pegs, played, points, scrape, text_of, work, workbench,
+}
 
 with test_tabs, Speaker = Listener {}
 
@@ -306,9 +308,7 @@ type Changes = List<Change> where it.size <= 6
 
 test "there's an excuse just when a tap did nothing to the row as it is" (changes: Changes) {
   set_time_limit(120s)
-  tab = open_blank_tab()
-  tab.store(:local, "fiddle-row", `{"pegs":[5000000]}`)
-  tab.visit("/")
+  tab = open_on_saved(row: [5000000])
   var is_due = false
   for change in changes {
     before = pegs(tab)

@@ -1,20 +1,13 @@
-import test_tabs { BrowserTab, becomes_true, css, open_tab, wait }
+import test_tabs { BrowserTab, becomes_true, css, wait }
 import ../speaker { Speaker }
 import ../steps {
-  Listener, played, points, rate_after, slid, slid_exactly, stage, tab_with_tune, take_hold,
-  text_of, twinkle_pegs, work,
+  Listener, move_hand, open_tune_panel, played, points, rate_after, slid, slid_exactly,
+  speed_slider, tab_with_tune, take_hold, text_of, twinkle_pegs, work,
 }
 
 with test_tabs, Speaker = Listener {}
 
-const pace = "Speed of the steady stroke"
 const help = "Press a note to hear it."
-
-fn open_list() -> BrowserTab {
-  tab = open_tab("/")
-  tab.click("Cut a tune")
-  tab
-}
 
 fn pressable(tab: BrowserTab) -> Int { tab.count(css(".notes button")) }
 
@@ -26,7 +19,7 @@ fn lit(tab: BrowserTab) -> Text? {
 }
 
 test "a press jumps to its note in silence and scrapes it, and Play goes on with the next" {
-  tab = open_list()
+  tab = open_tune_panel()
   expect tab.is_visible(help) and pressable(tab) == 14
   tab.click("Play note 3, G")
   expect slid(tab) == 155 and played().is_empty() and Speaker.wake.calls.size == 1
@@ -46,8 +39,8 @@ test "a press jumps to its note in silence and scrapes it, and Play goes on with
 test "a held note plays whole at the slider's speed, and is the only one lit until it ends" {
   set_time_limit(120s)
   (semitones, rate) = each(("0", 196), ("-12", 98))
-  tab = open_list()
-  tab.type(pace, semitones)
+  tab = open_tune_panel()
+  tab.type(speed_slider, semitones)
   expect lit(tab) is none
   tab.click("Play note 7, G")
   always(
@@ -58,7 +51,7 @@ test "a held note plays whole at the slider's speed, and is the only one lit unt
 }
 
 test "notes can be pressed in any order, and leave nothing to undo" {
-  tab = open_list()
+  tab = open_tune_panel()
   for (note, total) in [("14", 56), ("1", 82), ("1", 108)] {
     tab.click("Play note {note}, C")
     wait(600ms)
@@ -70,7 +63,7 @@ test "notes can be pressed in any order, and leave nothing to undo" {
 }
 
 test "a press takes over from Play, or from another note" {
-  tab = open_list()
+  tab = open_tune_panel()
   tab.click(each("Play", "Play note 2, C"))
   expect becomes_true(1s, () => 110 < slid(tab) < 140)
   tab.click("Play note 12, D")
@@ -88,7 +81,7 @@ fn rates_played() -> List<F64> {
 
 test "each click is as loud as within Play, even the first, whatever came just before it" {
   tab = tab_with_tune("C G . G")
-  tab.type(pace, each("0", "24"))
+  tab.type(speed_slider, each("0", "24"))
   tab.click("Play")
   wait(1200ms)
   within = rates_played()
@@ -105,9 +98,9 @@ test "each click is as loud as within Play, even the first, whatever came just b
 }
 
 test "pressing a note again starts it over" {
-  tab = open_list()
+  tab = open_tune_panel()
   tab.set_frame_rate(10)
-  tab.type(pace, "-66")
+  tab.type(speed_slider, "-66")
   tab.click("Play note 5, A")
   expect becomes_true(3s, () => played().size == 10)
   tab.click("Play note 5, A")
@@ -160,13 +153,13 @@ test "there's no help if the only note ran off" {
 
 test "a note that's pressed right after a flick loses none of the flick's clicks" {
   set_time_limit(120s)
-  tab = open_list()
+  tab = open_tune_panel()
   take_hold(tab)
-  tab.point_at(stage, 50.0, 330.0)
+  move_hand(tab, 50.0)
 
   // The hand is still down, and can't drag the leg any more.
   tab.press_in("Play note 1, C", "enter")
-  tab.point_at(stage, 900.0, 330.0)
+  move_hand(tab, 900.0)
   expect played().size < twinkle_pegs
   (next, clicks, end) =
     each(("Play note 3, G", 39, 206), ("Cut a tune", 26, 90), ("Practice", 0, 0))

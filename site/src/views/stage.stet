@@ -16,7 +16,7 @@ import ./song { Song }
 
 const stage_width = 1200.0
 
-fn take_hold(event: PointerEvent) {
+fn press(event: PointerEvent) {
   if is_plain_press(event) { player.take_hold(event.id, event.client_x) }
 }
 
@@ -88,7 +88,7 @@ pub view Stage() {
       preserveAspectRatio="xMidYMid slice"
       role="img"
       aria-label="A grasshopper's hind leg, magnified, with its pegs against the wing"
-      on.pointerdown={take_hold(event)}
+      on.pointerdown={press(event)}
       on.pointermove={drag(event)}
       on.pointerup={
         follow(event)

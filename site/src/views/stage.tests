@@ -1,6 +1,8 @@
 import test_tabs { css, open_blank_tab, open_tab, wait }
 import ../speaker { Speaker }
-import ../steps { Listener, played, points, scrape, slid, stage, text_of, twinkle_pegs }
+import ../steps {
+  Listener, move_hand, played, points, scrape, slid, stage, take_hold, text_of, twinkle_pegs,
+}
 
 with test_tabs, Speaker = Listener {}
 
@@ -34,7 +36,7 @@ test "an interrupted touch lets go of the leg" {
   tab.finger_move(stage, 800.0, 330.0)
   expect tab.count(css(".held")) == 1
   tab.cancel_touch()
-  tab.point_at(stage, 300.0, 330.0)
+  move_hand(tab, 300.0)
   wait(1s)
   expect slid(tab) == 139 and tab.count(css(".held")) == 0
 }
@@ -61,10 +63,9 @@ test "each peg clicks once, whether the stroke is one jump or many steps" {
   set_time_limit(120s)
   tab = open_tab("/")
   moves = each(1, 20)
-  tab.point_at(stage, 1100.0, 330.0)
-  tab.pointer_down()
+  take_hold(tab)
   for move in 1..=moves {
-    tab.point_at(stage, F64(1100 - move * 1000 / moves), 330.0)
+    move_hand(tab, F64(1100 - move * 1000 / moves))
     wait(50ms)
   }
 
@@ -82,9 +83,8 @@ test "four strokes between two frames are all heard" {
 test "taking hold again before the leg has caught up goes on from where the hand left it" {
   tab = open_tab("/")
   for _ in 0..3 {
-    tab.point_at(stage, 900.0, 330.0)
-    tab.pointer_down()
-    tab.point_at(stage, 585.0, 330.0)
+    take_hold(tab, x: 900.0)
+    move_hand(tab, 585.0)
     tab.pointer_up()
   }
 
@@ -97,16 +97,15 @@ test "a new row ends a stroke by hand, though the hand goes on moving" {
     each(("Draw the pegs", "Even", 58, 5), ("Cut a tune", "Ode to Joy", 39, 26))
   tab = open_tab("/")
   tab.click(panel)
-  tab.point_at(stage, 900.0, 330.0)
-  tab.pointer_down()
-  tab.point_at(stage, 500.0, 330.0)
+  take_hold(tab, x: 900.0)
+  move_hand(tab, 500.0)
 
   // The leg is on its way, and still owes most of its clicks.
   wait(100ms)
   so_far = played().size
   expect so_far > 0
   tab.press_in(button, "enter")
-  tab.point_at(stage, 490.0, 330.0)
+  move_hand(tab, 490.0)
   tab.pointer_up()
   wait(300ms)
   expect played().size == so_far and slid(tab) == start
@@ -118,10 +117,9 @@ test "a new row ends a stroke by hand, though the hand goes on moving" {
 test "Undo changes the pegs under a stroke, and the stroke goes on" {
   tab = open_tab("/")
   tab.click("Clear the leg")
-  tab.point_at(stage, 1100.0, 330.0)
-  tab.pointer_down()
+  take_hold(tab)
   tab.press("ctrl+z")
-  tab.point_at(stage, 50.0, 330.0)
+  move_hand(tab, 50.0)
   wait(1s)
   expect played().size == twinkle_pegs
 }
@@ -143,10 +141,9 @@ test "a browser with no sound says so" with Speaker = Listener { has_sound: fals
 test "at a crawl, the glass, the song and the words all show the same three clicks" {
   tab = open_tab("/")
   expect points(tab, ".big-pegs").map(point => point.0) == [16.5, 37.5, 58.5, 79.6, 100.6]
-  tab.point_at(stage, 900.0, 330.0)
-  tab.pointer_down()
+  take_hold(tab, x: 900.0)
   for x in [898.0, 896.0, 894.0] {
-    tab.point_at(stage, x, 330.0)
+    move_hand(tab, x)
     wait(500ms)
   }
 

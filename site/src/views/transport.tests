@@ -1,10 +1,11 @@
-import test_tabs { css, open_blank_tab, open_tab, wait }
+import test_tabs { css, open_tab, wait }
 import ../speaker { Speaker }
-import ../steps { Listener, played, points, scrape, slid, stage, text_of, twinkle_pegs }
+import ../steps {
+  Listener, move_hand, open_on_saved, played, points, scrape, slid, speed_slider, stage, take_hold,
+  text_of, twinkle_pegs,
+}
 
 with test_tabs, Speaker = Listener {}
-
-const pace = "Speed of the steady stroke"
 
 test "Play sings the tune, and starts again once it has ended" {
   tab = open_tab("/")
@@ -31,14 +32,14 @@ test "Backward starts from the last note" {
 
 test "the same pegs are clicks, a rattle or a note, as the stroke speeds up" {
   tab = open_tab("/")
-  tab.type(pace, "-60")
+  tab.type(speed_slider, "-60")
   tab.click("Play")
   wait(1s)
   expect text_of(tab, "#sound") == "Separate clicks 4 clicks a second"
-  tab.type(pace, "-24")
+  tab.type(speed_slider, "-24")
   wait(200ms)
   expect text_of(tab, "#sound") == "A rattle 33 clicks a second"
-  tab.type(pace, "-12")
+  tab.type(speed_slider, "-12")
   wait(100ms)
   expect text_of(tab, "#sound") == "The note C 65 clicks a second"
 }
@@ -48,7 +49,7 @@ test "a steady stroke reaches the speaker in exact time, though the frames slow 
   tab.click("Even")
 
   // This is four times concert pitch, the most for which the intervals are proved.
-  tab.type(pace, tab.attribute(pace, "max") else panic("the slider has no end"))
+  tab.type(speed_slider, tab.attribute(speed_slider, "max") else panic("the slider has no end"))
   tab.click(each("Play", "Backward"))
   wait(200ms)
   tab.set_frame_rate(4)
@@ -79,12 +80,11 @@ test "taking hold of the leg stops the steady stroke" {
 
 test "a steady stroke takes the leg from the hand, which then can't drag it back" {
   tab = open_tab("/")
-  tab.point_at(stage, 900.0, 330.0)
-  tab.pointer_down()
+  take_hold(tab, x: 900.0)
   if each(true, false) { tab.press_in("Play", "enter") } else { tab.key_down("left") }
   tab.set_frame_rate(10)
   wait(1s)
-  tab.point_at(stage, 899.0, 330.0)
+  move_hand(tab, 899.0)
   tab.pointer_up()
   wait(4s)
   expect played().size == twinkle_pegs and slid(tab) == 1000
@@ -94,13 +94,12 @@ test "an arrow key that the hand took over from can't take the leg back" {
   tab = open_tab("/")
   tab.focus(css(".stage"))
   tab.key_down("left")
-  tab.point_at(stage, 900.0, 330.0)
-  tab.pointer_down()
+  take_hold(tab, x: 900.0)
   tab.key_repeat("left")
   wait(300ms)
   expect played().is_empty()
   tab.key_up("left")
-  tab.point_at(stage, 800.0, 330.0)
+  move_hand(tab, 800.0)
   wait(1s)
   expect slid(tab) == 139
 }
@@ -110,7 +109,7 @@ test "an arrow key scrapes until it's let go, or the focus leaves" {
   tab.focus(css(".stage"))
   tab.key_down("left")
   wait(1s)
-  if each(true, false) { tab.key_up("left") } else { tab.focus(pace) }
+  if each(true, false) { tab.key_up("left") } else { tab.focus(speed_slider) }
   wait(1s)
   expect 280 <= slid(tab) <= 289
 }
@@ -141,9 +140,8 @@ test "all of the song shows, in front of the glass, even on a phone" {
 
 test "a button that's pressed right after a flick loses none of the flick's clicks" {
   tab = open_tab("/")
-  tab.point_at(stage, 1100.0, 330.0)
-  tab.pointer_down()
-  tab.point_at(stage, 50.0, 330.0)
+  take_hold(tab)
+  move_hand(tab, 50.0)
   tab.pointer_up()
   tab.click("Backward")
   tab.set_frame_rate(10)
@@ -166,9 +164,7 @@ type Presses = List<Press> where it.size <= 4
 
 test "whatever was pressed before, a button does what it says" (before: Presses, last: Direction) {
   set_time_limit(120s)
-  tab = open_blank_tab()
-  tab.store(:local, "fiddle-row", `{"pegs":[5000000]}`)
-  tab.visit("/")
+  tab = open_on_saved(row: [5000000])
   var held = Set<Text>()
   for press in before {
     match press {

@@ -1,18 +1,14 @@
-import test_tabs { BrowserTab, css, open_blank_tab, open_tab, wait }
+import test_tabs { BrowserTab, css, wait }
 import ../rules/scores { Entry, score }
 import ../speaker { Speaker }
-import ../steps { Listener, notes_on_leg, played, points, slid, text_of }
+import ../steps {
+  Listener, notes_on_leg, open_on_saved, open_tune_panel, played, points, slid, text_of,
+}
 
 with test_tabs, Speaker = Listener {}
 
-fn open_panel() -> BrowserTab {
-  tab = open_tab("/")
-  tab.click("Cut a tune")
-  tab
-}
-
 test "a typed tune reaches the leg when it's cut, with the gaps of its intervals" {
-  tab = open_panel()
+  tab = open_tune_panel()
   tab.type("Your tune", "a a'")
   expect text_of(tab, "#verdict") == "It fits, and will take 131 pegs."
   expect notes_on_leg(tab) == "C C G G A A G F F E E D D C"
@@ -26,7 +22,7 @@ test "a typed tune reaches the leg when it's cut, with the gaps of its intervals
 }
 
 test "the page names the note that ran off, and cuts those before it" {
-  tab = open_panel()
+  tab = open_tune_panel()
   tab.type("Your tune", "C - - - D - - - E - - - F - . Bb - A")
   expect text_of(tab, "#verdict strong") == "Note 5, B♭, will run off the leg."
   tab.click("Cut the pegs")
@@ -43,7 +39,7 @@ test "whatever a tune ends with, the page names the first note past beat 16, if 
   set_time_limit(120s)
   opening = Entry { rests: 2, letter: :c, accidental: :natural, is_high: false, holds: 2 }
   (text, notes) = score(List.filled(2, opening) + ending)
-  tab = open_panel()
+  tab = open_tune_panel()
   tab.store(:unsent, "fiddle-tune", "\"{text}\"")
   expect tab.texts(css(".ran-off")) == notes.filter(note => note.end > 16).map(note => note.name)
   if notes.find_where(note => note.end > 16) is some(index) {
@@ -55,7 +51,7 @@ test "whatever a tune ends with, the page names the first note past beat 16, if 
 }
 
 test "a tune whose very first note runs off says so, and leaves the leg bare" {
-  tab = open_panel()
+  tab = open_tune_panel()
   tab.type("Your tune", "G ---- ---- ---- ----")
   tab.press("enter")
   expect text_of(tab, "#verdict strong") == "Note 1, G, ran off the leg."
@@ -69,7 +65,7 @@ test "a tune that can't be read is explained, and isn't cut" {
     ("- C", "start with a note"),
     (" . ", "Write a few notes"),
   )
-  tab = open_panel()
+  tab = open_tune_panel()
   tab.type("Your tune", written)
   tab.press("enter")
   expect tab.has_text(css("#verdict"), words) and tab.is_disabled("Cut the pegs")
@@ -77,7 +73,7 @@ test "a tune that can't be read is explained, and isn't cut" {
 }
 
 test "Frère Jacques in small letters is cut as the page's own is" {
-  tab = open_panel()
+  tab = open_tune_panel()
   tab.click("Frère Jacques")
   tab.type("Your tune", "f g a f f g a f a bb c' - a bb c' -")
   expect text_of(tab, ".notes li") == "F G A F F G A F A B♭ C' A B♭ C'"
@@ -85,7 +81,7 @@ test "Frère Jacques in small letters is cut as the page's own is" {
 }
 
 test "a longer word in small letters has no flats" {
-  tab = open_panel()
+  tab = open_tune_panel()
   tab.type("Your tune", each("bagabbb", "b a g a bbb"))
   expect text_of(tab, ".notes li") == "B A G A B B B"
   expect text_of(tab, "#verdict") == "It fits, and will take 323 pegs."
@@ -93,11 +89,11 @@ test "a longer word in small letters has no flats" {
 
 test "a phone's keyboard is told to leave the tune as it's typed" {
   (name, value) = each(("autocapitalize", "none"), ("autocorrect", "off"), ("spellcheck", "false"))
-  expect open_panel().attribute("Your tune", name) == value
+  expect open_tune_panel().attribute("Your tune", name) == value
 }
 
 test "every song in the book fits" {
-  tab = open_panel()
+  tab = open_tune_panel()
   for song in Song.all {
     tab.click(song.title)
     expect tab.value("Your tune") == song.notes and tab.has_text(css("#verdict"), "It’s on the leg")
@@ -105,7 +101,7 @@ test "every song in the book fits" {
 }
 
 test "cutting in the middle of a stroke stops it, and goes back to the start in silence" {
-  tab = open_panel()
+  tab = open_tune_panel()
   tab.click("Play")
   wait(1s)
   so_far = played().size
@@ -115,7 +111,7 @@ test "cutting in the middle of a stroke stops it, and goes back to the start in 
 }
 
 test "the piano writes a tune, and hums without a click" {
-  tab = open_panel()
+  tab = open_tune_panel()
   for button in ["New tune", "Take back", "A", "Hold", "Rest", "F♯'", "G", "Take back"] {
     tab.click(button)
   }
@@ -126,10 +122,8 @@ test "the piano writes a tune, and hums without a click" {
   expect notes_on_leg(tab) == "A F♯'" and played().is_empty()
 }
 
-fn open_saved(tune: Str) -> BrowserTab {
-  tab = open_blank_tab()
-  tab.store(:local, "fiddle-tune", "\"{tune}\"")
-  tab.visit("/")
+fn open_panel_on(tune: Str) -> BrowserTab {
+  tab = open_on_saved(tune: tune)
   tab.click("Cut a tune")
   tab
 }
@@ -143,7 +137,7 @@ fn delete_last_character(tab: BrowserTab) {
 
 test "the piano stops at 300 characters, and the page says so until the tune changes" {
   set_time_limit(120s)
-  tab = open_panel()
+  tab = open_tune_panel()
   tab.click("New tune")
   for _ in 0..150 { tab.click("C") }
   expect not says_full(tab)
@@ -156,7 +150,7 @@ test "the piano stops at 300 characters, and the page says so until the tune cha
 
 test "a longer tune that was saved opens whole, and can be shortened and cut" {
   saved = "C ".repeat(169) + "C"
-  tab = open_saved(saved)
+  tab = open_panel_on(saved)
   expect tab.value("Your tune") == saved
   delete_last_character(tab)
   expect tab.count(css(".notes li")) == 169
@@ -185,7 +179,7 @@ test "near the limit, a press adds all or nothing, and whatever is shown can be 
   edits: Edits,
 ) {
   set_time_limit(120s)
-  tab = open_saved(long_tune(length))
+  tab = open_panel_on(long_tune(length))
   var earlier = List<Text>(), is_full = false
   for step in edits + [:cut] {
     before = tab.value("Your tune")
@@ -219,7 +213,7 @@ test "near the limit, a press adds all or nothing, and whatever is shown can be 
 }
 
 test "a tune of any length can be cut after it's shortened by hand" {
-  tab = open_saved(long_tune(each(300, 301, 302, 5_000)))
+  tab = open_panel_on(long_tune(each(300, 301, 302, 5_000)))
   delete_last_character(tab)
   if each(true, false) { tab.click("Cut the pegs") } else { tab.press("enter") }
   expect notes_on_leg(tab) == "D♯ C F"
@@ -227,14 +221,14 @@ test "a tune of any length can be cut after it's shortened by hand" {
 
 test "typing stops at 300 characters too, and can't lengthen a longer tune" {
   (length, after) = each((299, 300), (300, 300), (339, 339))
-  tab = open_saved(long_tune(length))
+  tab = open_panel_on(long_tune(length))
   tab.press_in("Your tune", "end")
   tab.press("c")
   expect tab.value("Your tune").char_count() == after
 }
 
 test "a tune with no notes to show can be full too, until another tab changes it" {
-  tab = open_saved(each(".", "H").repeat(299))
+  tab = open_panel_on(each(".", "H").repeat(299))
   tab.click("Rest")
   expect says_full(tab) and tab.is_disabled("Undo")
   tab.store(:unsent, "fiddle-tune", `"C"`)
@@ -242,7 +236,7 @@ test "a tune with no notes to show can be full too, until another tab changes it
 }
 
 test "Undo doesn't bring back the message, and a refused press leaves Redo alone" {
-  tab = open_saved(long_tune(300))
+  tab = open_panel_on(long_tune(300))
   for button in ["C", "Take back", "Undo"] { tab.click(button) }
   expect not says_full(tab)
   tab.click("C")
