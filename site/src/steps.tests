@@ -124,3 +124,9 @@ pub fn work(tab: BrowserTab, path: [(F64, F64)]) {
 
   tab.pointer_up()
 }
+
+// All that she has made. This opens the tune's panel to read it.
+pub fn pegs_and_tune(tab: BrowserTab) -> (Text?, Text) {
+  tab.click("Cut a tune")
+  (tab.attribute(css("#stage .pegs"), "d"), tab.value("Your tune"))
+}

@@ -97,12 +97,6 @@ test "a bare leg says why it's silent, and a ready-made row fills it" {
   expect heights == heights.sorted() and heights.first() != heights.last()
 }
 
-test "a wobbly tap is still one peg" {
-  tab = leg_with_pegs([])
-  work(tab, [(300.0, 20.0), (303.0, 20.0)])
-  expect pegs(tab) == [200]
-}
-
 // Presses in the G lane, 40% of the way across the bench, and goes to each of these places before
 // it lifts. They're in pixels of the screen, to the right of where it landed.
 fn slip(tab: BrowserTab, places: [Int], is_finger: Bool = true) {

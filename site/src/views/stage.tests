@@ -1,7 +1,8 @@
 import test_tabs { css, open_blank_tab, open_tab, wait }
 import ../speaker { Speaker }
 import ../steps {
-  Listener, move_hand, played, points, scrape, slid, stage, take_hold, text_of, twinkle_pegs,
+  Listener, move_hand, played, points, scrape, slid, speed_slider, stage, take_hold, text_of,
+  twinkle_pegs,
 }
 
 with test_tabs, Speaker = Listener {}
@@ -122,6 +123,30 @@ test "Undo changes the pegs under a stroke, and the stroke goes on" {
   move_hand(tab, 50.0)
   wait(1s)
   expect played().size == twinkle_pegs
+}
+
+test "an arrow key scrapes until it's let go, or the focus leaves" {
+  tab = open_tab("/")
+  tab.focus(css(".stage"))
+  tab.key_down("left")
+  wait(1s)
+  if each(true, false) { tab.key_up("left") } else { tab.focus(speed_slider) }
+  wait(1s)
+  expect 280 <= slid(tab) <= 289
+}
+
+test "an arrow key that the hand took over from can't take the leg back" {
+  tab = open_tab("/")
+  tab.focus(css(".stage"))
+  tab.key_down("left")
+  take_hold(tab, x: 900.0)
+  tab.key_repeat("left")
+  wait(300ms)
+  expect played().is_empty()
+  tab.key_up("left")
+  move_hand(tab, 800.0)
+  wait(1s)
+  expect slid(tab) == 139
 }
 
 test "a touch screen asks for a tap first" {

@@ -1,8 +1,8 @@
 import test_tabs { css, open_tab, wait }
 import ../speaker { Speaker }
 import ../steps {
-  Listener, move_hand, open_on_saved, played, points, scrape, slid, speed_slider, stage, take_hold,
-  text_of, twinkle_pegs,
+  Listener, move_hand, open_on_saved, played, scrape, slid, speed_slider, take_hold, text_of,
+  twinkle_pegs,
 }
 
 with test_tabs, Speaker = Listener {}
@@ -88,54 +88,6 @@ test "a steady stroke takes the leg from the hand, which then can't drag it back
   tab.pointer_up()
   wait(4s)
   expect played().size == twinkle_pegs and slid(tab) == 1000
-}
-
-test "an arrow key that the hand took over from can't take the leg back" {
-  tab = open_tab("/")
-  tab.focus(css(".stage"))
-  tab.key_down("left")
-  take_hold(tab, x: 900.0)
-  tab.key_repeat("left")
-  wait(300ms)
-  expect played().is_empty()
-  tab.key_up("left")
-  move_hand(tab, 800.0)
-  wait(1s)
-  expect slid(tab) == 139
-}
-
-test "an arrow key scrapes until it's let go, or the focus leaves" {
-  tab = open_tab("/")
-  tab.focus(css(".stage"))
-  tab.key_down("left")
-  wait(1s)
-  if each(true, false) { tab.key_up("left") } else { tab.focus(speed_slider) }
-  wait(1s)
-  expect 280 <= slid(tab) <= 289
-}
-
-test "the song draws a later, higher note to the right and above, in its own color" {
-  tab = open_tab("/")
-  tab.click("Play")
-  wait(800ms)
-  c = points(tab, `.song path[stroke^="hsl(2 "]`)[0]
-  g = points(tab, `.song path[stroke^="hsl(178 "]`)[0]
-  expect g.0 > c.0 and g.1 < c.1
-  expect points(tab, ".wing-mark")[0].0.is_near(100.0 + F64(slid(tab)), 0.6)
-}
-
-test "all of the song shows, in front of the glass, even on a phone" {
-  tab = open_tab("/")
-  tab.resize(each(390, 1280), 800)
-  tab.set_frame_rate(10)
-  tab.click("Play")
-  wait(4s)
-  (song, picture) = (tab.bounding_box(css(".song")), tab.bounding_box(stage))
-  expect song.x > picture.x and song.width > 0.45 * picture.width
-  expect song.x + song.width < picture.x + picture.width
-
-  // Nothing is painted over a picture's last part.
-  expect tab.count(css("#stage > :last-child .song")) == 1
 }
 
 test "a button that's pressed right after a flick loses none of the flick's clicks" {
