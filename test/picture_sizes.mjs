@@ -32,6 +32,8 @@ test("any short screen has room to scroll, whole pictures, and names that can be
   assert.deepEqual(faults, []);
 });
 
+const sizeOf = ({ width, height }) => `${Math.round(width)} by ${Math.round(height)}`;
+
 test("upright phones, tablets and desktops have pictures of their full size", async (t) => {
   const tab = await chromium.openScreen(t, 390, 844);
   for (const [width, height, ...sizes] of [
@@ -43,6 +45,29 @@ test("upright phones, tablets and desktops have pictures of their full size", as
   ]) {
     await tab.resize(width, height);
     const boxes = await tab.boxes("#stage, #bench");
-    assert.deepEqual(boxes.map((it) => `${Math.round(it.width)} by ${Math.round(it.height)}`), sizes);
+    assert.deepEqual(boxes.map(sizeOf), sizes);
   }
+});
+
+test("a screen that's too short for the wide bench gets the upright one", async (t) => {
+  const [upright, wide] = ["0 0 440 290", "0 0 1200 360"];
+  for (const [width, height, picture] of [
+    [844, 499, upright],
+    [1199, 499, upright],
+    [1280, 359, upright],
+    [844, 500, wide],
+    [1200, 499, wide],
+    [1280, 360, wide],
+  ]) {
+    const tab = await chromium.openScreen(t, width, height);
+    assert.equal(await tab.attribute("#bench", "viewBox"), picture, `At ${width} by ${height}.`);
+  }
+});
+
+test("the bench fits a screen that changed while the other panel was open", async (t) => {
+  const tab = await chromium.openScreen(t, 844, 390);
+  await tab.press("Cut a tune");
+  await tab.resize(1280, 800);
+  await tab.press("Draw the pegs");
+  assert.equal(sizeOf(await tab.box("#bench")), "1154 by 346");
 });

@@ -1,6 +1,7 @@
 #!/usr/bin/env node
-// Words that wrap can push a control away at just a few widths. So this keeps a copy of the page
-// each time that it says something new, and then lays out every copy at each width.
+// Nothing that the page says may move a control. Words that wrap can do that at just a few widths.
+// So this keeps a copy of the page each time that it says something new, and then lays out every
+// copy at each width.
 import assert from "node:assert/strict";
 import { test } from "node:test";
 import { useChromium } from "./helpers/chromium.mjs";
@@ -22,12 +23,14 @@ function keepCopies() {
   copier.observe(document.querySelector("main"), changes);
 }
 
+// Waits until an element has these words in it.
+async function until(tab, selector, words) {
+  for (let i = 0; !(await tab.text(selector)).includes(words); i++) {
+    assert.ok(i < 1000, `The page never said "${words}".`);
+  }
+}
+
 async function tryEverything(tab) {
-  const until = async (selector, words) => {
-    for (let i = 0; !(await tab.text(selector)).includes(words); i++) {
-      assert.ok(i < 1000, `The page never said "${words}".`);
-    }
-  };
   const useTool = async (...parts) => {
     const { x, y, width } = await tab.center("#bench");
     await tab.drag(parts.map((part) => ({ x: x + part * width, y: y + 20 })));
@@ -39,7 +42,7 @@ async function tryEverything(tab) {
     delete window.AudioContext;
   });
   await tab.press("Cut a tune", "A", "Draw the pegs");
-  await until("main", "can’t make sound");
+  await until(tab, "main", "can’t make sound");
   await tab.run(() => void (window.AudioContext = SoundCard));
 
   // Each hint and excuse, and each length of the count of pegs.
@@ -52,11 +55,11 @@ async function tryEverything(tab) {
 
   // Each kind of sound, and a count of clicks that's over 100,000.
   await tab.press("Backward");
-  await until("#sound", "The note");
+  await until(tab, "#sound", "The note");
   const flicks = await takeHold(tab);
   await flicks.moveWithinOneFrame(Array(30).fill([1000, -1000]).flat());
   await flicks.letGoAt(-1000);
-  await until("#sound", "Quiet");
+  await until(tab, "#sound", "Quiet");
   await tab.press("Even");
   for (const [pace, words] of [[-66, "Click!"], [-36, "Separate clicks"], [-6, "A rattle"]]) {
     await tab.run((value) => {
@@ -64,7 +67,7 @@ async function tryEverything(tab) {
       slider.dispatchEvent(new Event("input", { bubbles: true }));
     }, pace);
     await tab.press("Play");
-    await until("#sound", words);
+    await until(tab, "#sound", words);
     await tab.press("Stop");
   }
 
@@ -72,13 +75,13 @@ async function tryEverything(tab) {
   await tab.press("Cut a tune", "New tune", "Practice");
   await tab.writeTune("G#' ".repeat(17));
   await tab.press("Cut the pegs", "Practice");
-  await until("#outcome", "Follow the firefly");
+  await until(tab, "#outcome", "Follow the firefly");
   const hand = await takeHold(tab);
   await hand.strokeWholeLeg();
   await hand.letGoAt(1000);
-  await until("#outcome", "notes were steady");
+  await until(tab, "#outcome", "notes were steady");
   await tab.press("Draw the pegs", "Practice");
-  await until("#outcome", "Follow the firefly");
+  await until(tab, "#outcome", "Follow the firefly");
   await tab.press("Play", "Stop");
 }
 
@@ -114,4 +117,16 @@ test("at any width, no words move the bench, the piano or the buttons under the 
     }
   }
   assert.deepEqual(faults, []);
+});
+
+test("with no Web Audio, Play warns her, counts each click and moves neither picture", async (t) => {
+  const tab = await chromium.openScreen(t, 1280, 1000, { isTouch: false });
+  await tab.run(() => delete window.AudioContext);
+  const before = await tab.boxes("#stage, #bench");
+  await tab.press("Play");
+  const warning = "This browser can’t make sound, but you can still watch the clicks.";
+  assert.equal(await tab.text(".alert"), warning);
+  await until(tab, ".play-forward", "Play");
+  assert.equal(await tab.text("#count strong"), "552 clicks");
+  assert.deepEqual(await tab.boxes("#stage, #bench"), before);
 });

@@ -1,9 +1,9 @@
 // Undo and Redo, across both panels and beside another tab.
-import test_tabs { BrowserTab, open_tab }
+import test_tabs { BrowserTab, open_tab, wait }
 import ./speaker { Speaker }
 import ./steps {
-  Listener, notes_on_leg, open_on_saved, open_tune_panel, pegs, pegs_and_tune, twinkle_pegs, work,
-  workbench,
+  Listener, notes_on_leg, open_on_saved, open_tune_panel, pegs, pegs_and_tune, played, twinkle_pegs,
+  work, workbench,
 }
 
 with test_tabs
@@ -21,6 +21,42 @@ test "a whole gesture is one step to undo, and one that does nothing is none" {
   tab.click("Redo")
   tab.press("ctrl+shift+z")
   expect pegs(tab) == [100, 115, 131, 146] and tab.is_disabled("Redo")
+}
+
+test "each ready-made row plays all its pegs, and is one step to undo and redo"
+    with Speaker = Listener {} {
+  set_time_limit(120s)
+  tab = open_tab("/")
+  tab.set_frame_rate(10)
+  for (pattern, count) in [("Even", 100), ("Slide", 323), ("Chirps", 700)] {
+    so_far = played().size
+    for button in [pattern, "Play"] { tab.click(button) }
+    wait(5s)
+    expect pegs(tab).size == count and played().size == so_far + count
+  }
+
+  for (key, counts) in [("ctrl+z", [323, 100, 552][..]), ("ctrl+y", [100, 323, 700, 700][..])] {
+    for count in counts {
+      tab.press(key)
+      expect pegs(tab).size == count
+    }
+  }
+}
+
+test "nothing can be undone while a tool is down" {
+  tab = open_tab("/")
+  for button in ["Even", "Rub out"] { tab.click(button) }
+
+  // This is from 2 mm to 4 mm.
+  tab.point_at(workbench, 300.0, 220.0)
+  tab.pointer_down()
+  tab.point_at(workbench, 500.0, 220.0)
+  expect pegs(tab).size == 78 and tab.is_disabled("Undo")
+  tab.press("ctrl+z")
+  expect pegs(tab).size == 78
+  tab.pointer_up()
+  tab.click("Undo")
+  expect pegs(tab).size == 100
 }
 
 test "a gesture that's cut short by changing panels is kept, and can be undone" {

@@ -104,6 +104,26 @@ test "a tune with a peg rubbed out can be practiced once Undo brings it back" {
   expect tab.is_visible(firefly) and slid(tab) == 0
 }
 
+test "the verdict, the notes and Practice agree on whether the row is just what the tune cuts" {
+  tab = tab_with_tune("C D E F")
+  expect text_of(tab, "#peg-count") == "123 pegs"
+
+  // This G runs off, so the tune cuts the row that's already there.
+  tab.type("Your tune", "C D E F{" .".repeat(12)} G")
+  expect text_of(tab, "#verdict")
+    == "Note 5, G, ran off the leg. It ends on beat 17, and there’s room for 16."
+  expect tab.count(css(".notes button")) == 4
+  tab.click("Practice")
+  expect tab.is_visible(firefly)
+
+  tab.type("Your tune", "C D E F{" .".repeat(11)} G")
+  expect has_ended(tab, "The pegs or the tune changed")
+  expect text_of(tab, "#verdict") == "It fits, and will take 162 pegs."
+  expect tab.count(css(".notes button")) == 0
+  tab.click("Practice")
+  expect has_ended(tab, "press Cut the pegs")
+}
+
 test "letting go halfway ends the try, and dragging the rest earns nothing" {
   tab = open_tab("/")
   tab.click("Practice")

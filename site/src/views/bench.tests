@@ -1,7 +1,8 @@
 import test_tabs { BrowserTab, css, open_tab, wait }
 import ../speaker { Speaker }
 import ../steps {
-  Listener, notes_on_leg, open_on_saved, pegs, played, points, scrape, text_of, work, workbench,
+  Listener, notes_on_leg, open_on_saved, pegs, played, points, scrape, text_of, twinkle_pegs, work,
+  workbench,
 }
 
 with test_tabs, Speaker = Listener {}
@@ -64,6 +65,21 @@ test "rubbing out takes one peg with a tap, and a stretch with a drag" {
   expect pegs(tab) == [100, 300, 400, 600]
   work(tab, [(550.0, 220.0), (350.0, 220.0)])
   expect pegs(tab) == [100, 600]
+}
+
+test "a tap of Rub out reaches 0.13 mm, and not 0.14" {
+  tab = leg_with_pegs([500.0])
+  tab.click("Rub out")
+  work(tab, [(614.0, 220.0)])
+  expect pegs(tab) == [500]
+  work(tab, [(613.0, 220.0)])
+  expect pegs(tab).is_empty()
+}
+
+test "a visit to the other panel keeps the tool, and ends a close-up" {
+  tab = open_tab("/")
+  for button in ["Rub out", "×12", "Cut a tune", "Draw the pegs"] { tab.click(button) }
+  expect tab.texts(css(`.segmented [aria-pressed="true"]`)) == ["Rub out", "×1"]
 }
 
 test "crowding and spreading go on until the press ends" {
@@ -289,6 +305,22 @@ test "in every lane, the keyboard's aim is shown at the height where it will dra
   tab.key_down("space")
   for _ in 0..2 { tab.press("right") }
   expect shown == points(tab, ".crowding")[0].1
+}
+
+test "on a bare leg, each tool that needs pegs has an excuse, and makes no step to undo" {
+  tab = leg_with_pegs([])
+  for (tool, excuse) in [
+    ("Rub out", "There’s no peg there to rub out."),
+    ("Crowd", "There are no pegs there that can move."),
+    ("Spread", "There are no pegs there that can move."),
+  ] {
+    tab.click(tool)
+    tab.click(workbench)
+    expect text_of(tab, "#hint") == excuse
+  }
+
+  tab.click("Undo")
+  expect pegs(tab).size == twinkle_pegs and tab.is_disabled("Undo")
 }
 
 test "an excuse goes once the row changes, and Undo doesn't bring it back" {

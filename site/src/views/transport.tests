@@ -1,8 +1,8 @@
 import test_tabs { css, open_tab, wait }
 import ../speaker { Speaker }
 import ../steps {
-  Listener, move_hand, open_on_saved, played, scrape, slid, speed_slider, take_hold, text_of,
-  twinkle_pegs,
+  Listener, move_hand, open_on_saved, open_tune_panel, played, scrape, slid, speed_slider,
+  take_hold, text_of, twinkle_pegs,
 }
 
 with test_tabs, Speaker = Listener {}
@@ -28,6 +28,28 @@ test "Backward starts from the last note" {
   expect text_of(tab, "#sound") == "The note D 147 clicks a second"
   wait(4s)
   expect played().size == twinkle_pegs and slid(tab) == 0
+}
+
+// The rate of each run of clicks, where a pause of over 20 ms starts a new run.
+fn rates_of_notes(times: [Int]) -> List<Int> {
+  var rates = List<Int>(), first = 0
+  for next in 1..=times.size {
+    if next < times.size and times[next] - times[next - 1] <= 20_000 { continue }
+    seconds = F64(times[next - 1] - times[first]) / 1_000_000.0
+    rates.push((F64(next - 1 - first) / seconds).round().to_int_clamped())
+    first = next
+  }
+
+  rates
+}
+
+test "Backward plays the backward secret's hidden tune" {
+  tab = open_tune_panel()
+  tab.set_frame_rate(10)
+  for button in ["A backward secret", "Backward"] { tab.click(button) }
+  wait(5s)
+  (g, a, b, high_d) = (196, 220, 247, 294)
+  expect played().size == 819 and rates_of_notes(played()) == [b, b, b, b, b, b, b, high_d, g, a, b]
 }
 
 test "the same pegs are clicks, a rattle or a note, as the stroke speeds up" {
