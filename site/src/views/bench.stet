@@ -6,7 +6,8 @@ import ../rules/row { Row, leg_length }
 import ../state/hand { Aim }
 import ../state/player
 import ../state/workshop
-import ./leg { Leg, hue, nanometers_a_unit, units }
+import ./leg { Leg, nanometers_a_unit, units }
+import ./note_colors { tint }
 import ./pointer { is_plain_press, is_still_pressed }
 
 const lane_height = 11.0
@@ -135,7 +136,7 @@ fn crowding(shown: Row, frame: Frame) -> Text {
 view Lanes(frame: Frame) {
   for lane, pitch in lane_pitches key lane {
     y = y_of(F64(lane))
-    <g fill="hsl({hue(pitch)} 90% 76%)">
+    <g fill="{tint(pitch)}">
       <rect
         x={frame.left}
         y={y - 5.0}
@@ -156,7 +157,7 @@ view Cursor(frame: Frame, aim: Aim) {
   <rect class="cursor" x={x - half} y="8" width={2.0 * half} height={leg_top - 8.0} rx="8"/>
   if hand.tool is :draw and pitch_at(aim.lane) is some(pitch) {
     y = max(y_of(aim.lane), 16.0)
-    <circle cx={x + 26.0} cy={y} r="13" fill="hsl({hue(pitch)} 90% 76%)"/>
+    <circle cx={x + 26.0} cy={y} r="13" fill="{tint(pitch)}"/>
     <text class="aimed-note" x={x + 26.0} y={y + 4.0}>{spell(pitch)}</text>
   } else if hand.tool is :draw {
     <circle cx={x} cy={y_of(max(aim.lane, lowest_lane))} r="5" fill="#b5ccc0"/>

@@ -2,15 +2,11 @@
 import ../rules/pitch { spell }
 import ../rules/reading { runs }
 import ../rules/row { Place, Row }
+import ./note_colors { tint }
 
 pub const nanometers_a_unit = 10_000.0
 
 pub fn units(nanometers: Int) -> F64 { F64(nanometers) / nanometers_a_unit }
-
-// Each letter has its own color, in every octave and everywhere on the page.
-pub fn hue(semitones: Int) -> Int {
-  [2, 16, 30, 42, 52, 105, 145, 178, 200, 222, 268, 312][semitones.floor_mod(12)]
-}
 
 // The pegs and their labels keep their height at any scale.
 pub view Leg(row: Row, scale: F64 = 1.0) {
@@ -28,7 +24,7 @@ pub view Leg(row: Row, scale: F64 = 1.0) {
   for run in runs(row) {
     (from, to) = (units(run.from) * scale, units(run.to) * scale)
     name = spell(run.pitch)
-    <rect x={from} y="5" width={to - from} height="22" rx="5" fill="hsl({hue(run.pitch)} 90% 76%)"/>
+    <rect x={from} y="5" width={to - from} height="22" rx="5" fill="{tint(run.pitch)}"/>
     if to - from > F64(9 + 4 * name.char_count()) {
       <text class="note-name" x={(from + to) / 2.0} y="22">{name}</text>
     }

@@ -3,7 +3,7 @@ import icons { Icon }
 import ../rules/pitch { Pitch, is_sharp, spell }
 import ../state/composer
 import ../state/workshop
-import ./leg { hue }
+import ./note_colors { hue }
 
 pub view Piano() {
   <div class="piano" role="group" aria-label="Add to your tune">

@@ -2,7 +2,7 @@
 // clicks stay apart and fast ones run into a line, just as they do for the ear.
 import ../rules/ear { Heard, lowest_note, memory }
 import ../rules/pitch { semitones_at }
-import ./leg { hue }
+import ./note_colors { hue }
 
 // Dots that are closer than this many microseconds would cover each other.
 const least_pause = 12_000

@@ -6,8 +6,8 @@ import ../rules/songbook { Song }
 import ../rules/tune { Mistake, Tune }
 import ../state/composer
 import ../state/workshop
-import ./leg { hue }
 import ./note_button { NoteButton }
+import ./note_colors { tint }
 import ./piano { Piano }
 
 // A browser's own undo or redo, as from its menu, replays old typing over a tune that has changed
@@ -62,7 +62,7 @@ view Notes(tune: Tune) {
   <ol class="notes" aria-label="The notes of your tune">
     for i, note in tune.notes key i {
       if fits(note) {
-        <li style.--tint="hsl({hue(note.pitch)} 90% 76%)">
+        <li style.--tint="{tint(note.pitch)}">
           <NoteButton index={i} label={note.name}><span class="face">{note.name}</span></NoteButton>
         </li>
       } else {
