@@ -14,6 +14,7 @@ path { stroke-linecap: round; stroke-linejoin: round }
 .spines { stroke: #f6dfa4; stroke-width: 1.5 }
 .tiny-pegs { stroke: var(--ivory); stroke-width: 2.5; stroke-dasharray: 0 4 }
 
+/* A phone crops the stage, so the singer moves in to stay on it. */
 @media (width < 700px) {
-  .singer { translate: -234px 10px }
+  .singer { translate: var(--phone-shift) 10px }
 }

@@ -1,9 +1,10 @@
 // The whole singer, whose hind leg swings along with the magnified one.
+import ./stage_geometry { phone_singer_shift, singer_x, singer_y }
 
 // `stroke` goes from 0 to 1 along the row.
 pub view Grasshopper(stroke: F64) {
-  <g class="singer">
-    <g transform="translate(1072 136)">
+  <g class="singer" style.--phone-shift="{phone_singer_shift}px">
+    <g transform="translate({singer_x} {singer_y})">
       <path class="perch" d="M300 300Q250 127 140 74Q40 26-128 46Q30 44 140 96Q230 139 270 300Z"/>
       <path class="far limb" d="M-50 10l-20 12l-2 19l-9 1M-26 14l-12 12l2 14l-8 1"/>
       <path class="feeler" d="M-76-30Q-84-66-116-80M-70-32Q-68-72-92-96"/>

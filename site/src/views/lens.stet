@@ -2,6 +2,7 @@
 import ../state/player
 import ../state/workshop
 import ./leg { units }
+import ./stage_geometry { wing_x }
 
 const power = 11.0
 
@@ -19,9 +20,9 @@ pub view Lens() {
   live near = workshop.row.pegs.filter(peg => (peg - player.position).abs() <= reach)
   live tip = 7.0 * @ringing * (@ringing * 14.0).sin()
 
-  <path class="beam" d="M520 176L587 274H613L680 176Z"/>
-  <circle class="spot" cx="600" cy="283" r="15"/>
-  <g transform="translate(600 118)">
+  <path class="beam" d="M{wing_x - 80} 176L{wing_x - 13} 274H{wing_x + 13}L{wing_x + 80} 176Z"/>
+  <circle class="spot" cx={wing_x} cy="283" r="15"/>
+  <g transform="translate({wing_x} 118)">
     <clipPath id="glass"><circle r="100"/></clipPath>
     <g clip-path="url(#glass)">
       <circle r="100" fill="#14393f"/>

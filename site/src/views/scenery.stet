@@ -1,4 +1,5 @@
 // The parts of the stage that never move.
+import ./stage_geometry { stage_height, stage_width, wing_x }
 
 pub view Meadow() {
   <defs>
@@ -13,10 +14,10 @@ pub view Meadow() {
       <stop offset="1" stop-color="#528c32"/>
     </linearGradient>
   </defs>
-  <rect width="1200" height="430" fill="url(#dusk)"/>
+  <rect width={stage_width} height={stage_height} fill="url(#dusk)"/>
   <path
     class="stars"
-    d={List.filled_by(46, i => "M{i * 263 % 1200} {8 + i * i * 37 % 170}h0").join("")}
+    d={List.filled_by(46, i => "M{i * 263 % stage_width} {8 + i * i * 37 % 170}h0").join("")}
   />
   <path d={grass(70, 210)} fill="#173f3c" opacity="0.6"/>
   <path d={grass(53, 110)} fill="#11322d" opacity="0.8"/>
@@ -28,18 +29,19 @@ fn grass(blades: Int, tallest: Int) -> Text {
     .filled_by(blades, i => {
       height = tallest - i * i * 29 % (tallest / 2)
       lean = i * 47 % 90 - 45
-      "M{i * 1210 / blades} 430q0 {-height / 2} {lean} {-height}q{12 - lean} {height / 2} {12 - lean} {height}Z"
+      root = "{i * (stage_width + 10) / blades} {stage_height}"
+      "M{root}q0 {-height / 2} {lean} {-height}q{12 - lean} {height / 2} {12 - lean} {height}Z"
     })
     .join("")
 }
 
-// The wing's thick vein comes down to meet the pegs at (600, 280).
+// The wing's thick vein comes down to meet the tips of the pegs.
 pub view Wing() {
   <g class="wing">
     <path
       class="membrane"
       d="""
-        M-10 180C160 158 420 176 640 218C720 234 722 252 660 262Q620 268 600 278Q570 266 500 264
+        M-10 180C160 158 420 176 640 218C720 234 722 252 660 262Q620 268 {wing_x} 278Q570 266 500 264
         C320 262 140 256-10 238Z
         """
     />
@@ -51,7 +53,7 @@ pub view Wing() {
         M400 185l-6 20l10 21l-8 21M480 194l-6 19l10 21l-8 19M556 204l-6 17l10 22l-8 20
         """
     />
-    <path class="scraper" d="M-10 222C160 238 380 240 500 255Q570 264 600 281"/>
+    <path class="scraper" d="M-10 222C160 238 380 240 500 255Q570 264 {wing_x} 281"/>
     <text class="caption" x="726" y="238">"wing"</text>
   </g>
 }

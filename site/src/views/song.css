@@ -4,6 +4,6 @@
 
 /* A phone shows less of the sky, so the song is squeezed to fit it. Its dots stay round. */
 @media (width < 700px) {
-  .sky { --dot: 0.95vw; translate: 241px 0; scale: 0.51 1 }
+  .sky { --dot: 0.95vw; translate: var(--phone-shift) 0; scale: var(--phone-scale) 1 }
   path { vector-effect: non-scaling-stroke }
 }

@@ -3,6 +3,7 @@
 import ../rules/ear { Heard, lowest_note, memory }
 import ../rules/pitch { semitones_at }
 import ./note_colors { hue }
+import ./stage_geometry { phone_sky_percent, phone_sky_shift, song_end, song_start }
 
 // Dots that are closer than this many microseconds would cover each other.
 const least_pause = 12_000
@@ -10,7 +11,11 @@ const least_pause = 12_000
 pub view Song(clicks: [Heard], now: Int) {
   paths = dots_by_hue(clicks, now)
 
-  <g class="sky">
+  <g
+    class="sky"
+    style.--phone-shift="{phone_sky_shift}px"
+    style.--phone-scale="{phone_sky_percent}%"
+  >
     // The song passes in front of the glass, where a dark edge sets it off from the pegs.
     <path class="song-edge" d={paths.values().join("")}/>
     <g class="song">
@@ -30,7 +35,7 @@ fn dots_by_hue(clicks: [Heard], now: Int) -> Map<Int?, Text> {
     // A note's first click comes after a pause, so it takes its rate from the second.
     rate = max(click.rate, clicks.get(i + 1)?.rate else 0.0)
     color = if rate < lowest_note { none } else { some(hue(semitones_at(rate))) }
-    x = 970.0 - 980.0 * F64(now - click.time) / F64(memory)
+    x = F64(song_start) - F64(song_start - song_end) * F64(now - click.time) / F64(memory)
     y = 92.0 - 76.0 * ((max(rate, 1.0) / 150.0).log2() / 1.4).tanh()
     paths.get_or_insert(color, "").add("M{x.to_fixed(1)} {y.to_fixed(1)}h0")
   }

@@ -1,6 +1,6 @@
 .stage {
   position: relative;
-  max-width: calc(var(--tallest-picture) * 1200 / 430);
+  max-width: calc(var(--tallest-picture) * var(--stage-width) / var(--stage-height));
   margin-inline: auto;
   cursor: grab;
   user-select: none;
@@ -40,9 +40,9 @@
   .wake { display: grid }
 }
 
-/* A phone shows just the middle of the stage, so that it isn't tiny. */
+/* A phone crops the stage. grasshopper.css and song.css make up for that, at this same width. */
 @media (width < 700px) {
-  #stage { aspect-ratio: 720 / 430 }
+  #stage { aspect-ratio: var(--phone-width) / var(--stage-height) }
   .handle { top: 88%; gap: 0; padding: 5px 2px; font-size: 0.72rem }
   .guide { width: 44px }
 }

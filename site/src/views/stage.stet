@@ -1,7 +1,7 @@
 // Where the leg is scraped. The wing stays in the middle, and the leg slides under it.
 import browser
 import icons { Icon }
-import ../rules/row { Place, leg_length }
+import ../rules/row { leg_length }
 import ../rules/smoothing { Report }
 import ../state/player { Direction }
 import ../state/practice
@@ -13,8 +13,7 @@ import ./lens { Lens }
 import ./pointer { is_plain_press, is_still_pressed }
 import ./scenery { Meadow, Wing }
 import ./song { Song }
-
-const stage_width = 1200.0
+import ./stage_geometry { handle_at, phone_width, row_y, stage_height, stage_width, wing_x }
 
 fn press(event: PointerEvent) {
   if is_plain_press(event) { player.take_hold(event.id, event.client_x) }
@@ -32,7 +31,8 @@ fn follow(event: PointerEvent) {
   held = player.grip else return
   if held.pointer != event.id { return }
   for (client_x, time_stamp) in path_of(event) {
-    moved = (held.client_x - client_x) / event.width * stage_width * nanometers_a_unit
+    // This goes by the whole stage's width even on a phone, so a drag across it plays all the row.
+    moved = (held.client_x - client_x) / event.width * F64(stage_width) * nanometers_a_unit
     player.pull(Report {
       place: (F64(held.place) + moved).round().to_int_clamped(),
       time: (time_stamp * 1000.0).round().to_int_clamped(0, Size.largest()),
@@ -66,15 +66,15 @@ fn press_key(event: KeyEvent) {
   player.hold_key(direction)
 }
 
-// How far across the stage the handle is, in percent, once the leg has slid this far.
-fn handle_at(place: Place) -> F64 { (1100.0 - units(place)) / stage_width * 100.0 }
-
 pub view Stage() {
   live slid = units(player.position)
 
   <div
     class="stage"
     class.held={player.grip is not none}
+    style.--stage-width={stage_width}
+    style.--stage-height={stage_height}
+    style.--phone-width={phone_width}
     tabindex="0"
     role="application"
     aria-label="Drag, or hold the left or right arrow key, to scrape the leg"
@@ -84,7 +84,7 @@ pub view Stage() {
   >
     <svg
       id="stage"
-      viewBox="0 0 1200 430"
+      viewBox="0 0 {stage_width} {stage_height}"
       preserveAspectRatio="xMidYMid slice"
       role="img"
       aria-label="A grasshopper's hind leg, magnified, with its pegs against the wing"
@@ -98,7 +98,7 @@ pub view Stage() {
     >
       <Meadow/>
       <Grasshopper stroke={F64(player.position) / F64(leg_length)}/>
-      <g class="sliding" transform="translate({(600.0 - @slid).to_fixed(2)} 292)">
+      <g class="sliding" transform="translate({(F64(wing_x) - @slid).to_fixed(2)} {row_y})">
         <Leg row={workshop.row}/>
       </g>
       <Wing/>
