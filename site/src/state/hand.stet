@@ -15,6 +15,13 @@ pub table Tool | label: Str | hint: Str {
 // `screen_x` is in pixels, and the keyboard's aim has none.
 pub data Aim { place: Place, lane: F64, reach: Place, screen_x: F64? = none }
 
+// A tap of Rub out is meant for one peg, so it has only enough reach to forgive a near miss. That's
+// about 13 pixels on a desktop.
+fn Aim.tap_reach(self) -> Place { @reach / 6 }
+
+// An arrow key moves the aim by an eighth of its reach.
+fn Aim.half_a_key_step(self) -> Place { @reach / 16 }
+
 // Until it's a drag, its aim stays where the press landed.
 data Gesture { pointer: Int, aim: Aim, last_peg: Place, is_drag: Bool = false }
 
@@ -27,7 +34,7 @@ fn starts_drag(landed: Aim, aim: Aim) -> Bool {
   if landed.screen_x is some(from) and aim.screen_x is some(to) {
     (to - from).abs() >= least_drag
   } else {
-    (aim.place - landed.place).abs() >= aim.reach / 16
+    (aim.place - landed.place).abs() >= aim.half_a_key_step()
   }
 }
 
@@ -57,7 +64,7 @@ pub fn press(pointer: Int, aim: Aim) {
   var edited = copy workshop.row
   match @tool {
     :draw => _ = edited.add(aim.place)
-    :rub_out => pluck(edit edited, aim.place, aim.reach / 6)
+    :rub_out => pluck(edit edited, aim.place, aim.tap_reach())
     :crowd | :spread => squeeze(edit edited, aim)
   }
 

@@ -17,8 +17,6 @@
   -webkit-user-select: none;
 }
 
-text { font-size: 12px; font-weight: 700 }
-.aimed-note { text-anchor: middle }
-.crowding { stroke: var(--ivory); stroke-width: 5; stroke-linecap: round }
+.aimed-note { font-size: 12px; font-weight: 700; text-anchor: middle }
 .wing-mark { fill: var(--amber) }
 .cursor { fill: #ffc65a38 }

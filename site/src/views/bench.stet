@@ -1,65 +1,15 @@
 // The leg lies still here, under a chart of how crowded its pegs are.
-import ../rules/chart { lane_of_gap, lane_pitches, lowest_lane, pitch_at }
-import ../rules/cutter { is_breath }
+import ../rules/chart { lowest_lane, pitch_at }
 import ../rules/pitch { spell }
-import ../rules/row { Row, leg_length }
 import ../state/hand { Aim }
 import ../state/player
 import ../state/workshop
-import ./leg { Leg, nanometers_a_unit, units }
+import ./bench_chart { Crowding, Lanes }
+import ./bench_geometry { Frame, leg_top, y_of }
+import ./bench_keys { keyboard, steer }
+import ./leg { Leg, units }
 import ./note_colors { tint }
 import ./pointer { is_plain_press, is_still_pressed }
-
-const lane_height = 11.0
-const leg_top = 228.0
-
-// The part of the leg that's shown. It starts at the place `from`, which is drawn `left` units into
-// a picture that's `width` wide, and takes up `span` units.
-pub data Frame { width: F64, height: F64, left: F64, span: F64, zoom: Int, from: Int }
-
-fn Frame.scale(self) -> F64 { @span * F64(@zoom) / units(leg_length) }
-
-fn Frame.x_of(self, place: Int) -> F64 { @left + units(place - @from) * @scale() }
-
-fn Frame.reach(self) -> Int { 800_000 / @zoom }
-
-fn y_of(lane: F64) -> F64 { 162.0 - lane * lane_height }
-
-// A drag can leave the bench, but its aim stays on the pegs that are shown.
-fn Frame.aim(self, event: PointerEvent) -> Aim {
-  (x, y) = (event.x * @width / event.width, event.y * @width / event.width)
-  place = F64(@from) + (x.clamp(0.0, @width) - @left) / @scale() * nanometers_a_unit
-  Aim {
-    place: place.round().to_int_clamped(0, leg_length),
-    lane: (y_of(0.0) - y) / lane_height,
-    reach: @reach(),
-    screen_x: event.client_x,
-  }
-}
-
-// The keyboard acts as one more pointer, with an id that no real one has.
-const keyboard = -2
-
-// Where a key moves the aim to, if it's one of the bench's keys. The aim stays in view.
-fn Frame.steer(self, before: Aim?, key: Str) -> Aim? {
-  (across, up) = match key {
-    "ArrowLeft" => (-1, 0.0)
-    "ArrowRight" => (1, 0.0)
-    "ArrowUp" => (0, 1.0)
-    "ArrowDown" => (0, -1.0)
-    " " => (0, 0.0)
-    else => return none
-  }
-
-  shown = leg_length / @zoom
-  place = (before?.place else @from + shown / 2) + across * shown / 100
-  lane = (before?.lane else 0.0) + up
-  Aim {
-    place: place.clamp(@from, @from + shown),
-    lane: lane.clamp(lowest_lane, F64(lane_pitches.size - 1)),
-    reach: @reach(),
-  }
-}
 
 pub view Bench(frame: Frame) {
   var hover: Aim? = none
@@ -79,7 +29,7 @@ pub view Bench(frame: Frame) {
   }
 
   fn press_key(event: KeyEvent) {
-    aim = frame.steer(@hover, event.key) else return
+    aim = steer(frame, @hover, event.key) else return
     event.prevent_default()
     if event.key == " " and not event.repeat { hand.press(keyboard, aim) }
     move_to(keyboard, aim)
@@ -109,7 +59,7 @@ pub view Bench(frame: Frame) {
       <g transform="translate({frame.x_of(0)} {leg_top})">
         <Leg row={workshop.row} scale={frame.scale()}/>
       </g>
-      <path class="crowding" d={crowding(workshop.row, frame)}/>
+      <Crowding row={workshop.row} frame={frame}/>
       <path
         class="wing-mark"
         d="M{frame.x_of(player.position).to_fixed(1)} {leg_top - 16.0}l-6-10h12Z"
@@ -117,37 +67,6 @@ pub view Bench(frame: Frame) {
       if @hover is some(aim) { <Cursor frame={frame} aim={aim}/> }
     </svg>
   </div>
-}
-
-// A dot for each gap between two pegs. A breath has none, since it would look like a wrong note.
-fn crowding(shown: Row, frame: Frame) -> Text {
-  var dots = ""
-  for i in 1..shown.pegs.size {
-    (from, to) = (shown.pegs[i - 1], shown.pegs[i])
-    x = frame.x_of((from + to) / 2)
-    if frame.left <= x <= frame.width and not is_breath(from, to) {
-      dots.add("M{x.to_fixed(1)} {y_of(lane_of_gap(to - from)).to_fixed(1)}h0")
-    }
-  }
-
-  dots
-}
-
-view Lanes(frame: Frame) {
-  for lane, pitch in lane_pitches key lane {
-    y = y_of(F64(lane))
-    <g fill="{tint(pitch)}">
-      <rect
-        x={frame.left}
-        y={y - 5.0}
-        width={frame.x_of(leg_length) - frame.left}
-        height="10"
-        opacity="0.16"
-      />
-      <text x={frame.left - 16.0 - F64(lane % 2 * 16)} y={y + 4.0}>{spell(pitch)}</text>
-    </g>
-  }
-  <text x={frame.left - 32.0} y={y_of(lowest_lane + 1.0) + 4.0} fill="#b5ccc0">"low"</text>
 }
 
 view Cursor(frame: Frame, aim: Aim) {

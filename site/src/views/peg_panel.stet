@@ -1,35 +1,18 @@
 // Where pegs are drawn, rubbed out and crowded.
 import icons { Icon }
 import ../rules/patterns { Pattern }
-import ../rules/row { Row, leg_length }
+import ../rules/row { Row }
 import ../state/hand { Tool }
 import ../state/player
 import ../state/workshop
-import ./bench { Bench, Frame }
-
-// A phone gets a narrower picture, and not a shrunken one, so that its labels can still be read.
-// That goes for one on its side too, and for any window that's too short for the wide picture.
-const narrow_screen = "(width < 700px), (width < 1200px) and (height < 500px), (height < 360px)"
-
-var is_narrow = false
-
-task watch_screen {
-  loop {
-    @is_narrow = Window.matches_media(narrow_screen)
-    await Window.wait_for(["resize"])
-  }
-}
+import ./bench { Bench }
+import ./bench_geometry { frame_for }
 
 pub view PegPanel() {
   var zoom = 1
   var percent_along = 0
 
-  live from = (leg_length - leg_length / @zoom) * @percent_along / 100
-  live frame = if @is_narrow {
-    Frame { width: 440.0, height: 290.0, left: 40.0, span: 365.0, zoom: @zoom, from: @from }
-  } else {
-    Frame { width: 1200.0, height: 360.0, left: 100.0, span: 1000.0, zoom: @zoom, from: @from }
-  }
+  live frame = frame_for(@zoom, @percent_along)
 
   <div class="stack">
     <div class="row">
