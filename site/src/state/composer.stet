@@ -1,30 +1,11 @@
-// The tune that's being written, and what would come of cutting it.
-import ../rules/cutter { Cut, cut }
+// The ways to write a tune, and to cut it.
 import ../rules/pitch { Pitch, gap_for, spell, steady_rate }
-import ../rules/solo { Solo, solo_for }
 import ../rules/songbook { Song }
-import ../rules/tune { Mistake, Tune, parse, without_last_step }
+import ../rules/tune { without_last_step }
 import ../speaker { Speaker }
 import ./player
 import ./workshop { Work }
-
-pub type Plan = blank | unreadable(Mistake) | ready(Tune, Cut)
-
-pub live plan = plan_for(workshop.tune)
-
-fn plan_for(written: Str) -> Plan {
-  parsed = parse(written) catch mistake { return :unreadable(mistake) }
-  if parsed.notes.is_empty() { :blank } else { :ready(parsed, cut(parsed)) }
-}
-
-live tune_on_leg: Tune? = if @plan is :ready(tune, made) and made.row == workshop.row {
-  tune
-} else {
-  none
-}
-
-// The stroke that plays a note of the written tune, or none if that note can't be pressed.
-pub fn solo_of(index: Size) -> Solo? { solo_for(try @tune_on_leg, index) }
+import ./written_tune { plan_for }
 
 // This is in characters. An older version of the page may have saved a longer tune.
 pub const longest_tune = 300
@@ -60,7 +41,7 @@ pub fn add_note(pitch: Pitch) {
 pub fn take_back() { workshop.write(without_last_step(workshop.tune)) }
 
 pub fn cut_pegs() {
-  :ready(_, made) = @plan else return
+  :ready(_, made) = written_tune.plan else return
   workshop.replace_row(made.row)
   player.rewind()
 }

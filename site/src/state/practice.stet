@@ -6,16 +6,16 @@ import ../rules/bow { Click }
 import ../rules/lesson { Lesson, lesson_for, score_of }
 import ../rules/marks { Score }
 import ../rules/row { Place, leg_length }
-import ./composer
 import ./player
 import ./workshop
+import ./written_tune
 
 pub type Phase = idle | refused | lifting | trying(Attempt) | over(Ending)
 
 pub var phase = Phase.idle
 
-live written: Lesson? = if composer.plan is :ready(tune, _) { lesson_for(tune) } else { none }
-live on_leg: Lesson? = if @written?.row == workshop.row { @written } else { none }
+live written: Lesson? = if written_tune.plan is :ready(tune, _) { lesson_for(tune) } else { none }
+live on_leg: Lesson? = if written_tune.is_cut { @written } else { none }
 pub live has_enough_notes = @written is not none
 
 // These have a slot of their own, so that Undo can't reach them, and damage to them costs no work.

@@ -1,11 +1,11 @@
 // One note of the written tune. While it's on the leg it's a button, which plays it.
 import icons { Icon }
-import ../state/composer
 import ../state/player
+import ../state/written_tune
 
 // `label` is its name for a screen reader. Its color is the `--tint` of the element around it.
 pub view NoteButton(index: Size, label: Str, children: view()) {
-  if composer.solo_of(index) is some(solo) {
+  if written_tune.solo_of(index) is some(solo) {
     is_lit = player.solo == solo
     <button
       class="plain note"

@@ -6,6 +6,7 @@ import ../rules/songbook { Song }
 import ../rules/tune { Mistake, Tune }
 import ../state/composer
 import ../state/workshop
+import ../state/written_tune
 import ./note_button { NoteButton }
 import ./note_colors { tint }
 import ./piano { Piano }
@@ -40,16 +41,16 @@ pub view TunePanel() {
         value={workshop.tune}
         on.input={if not is_browsers_undo(event.handle) { workshop.type_in(value) }}
       />
-      <button class="primary" disabled={composer.plan is not :ready(_, _)}>
+      <button class="primary" disabled={written_tune.plan is not :ready(_, _)}>
         <Icon name={icons.scissors}/>
         "Cut the pegs"
       </button>
     </form>
     <div class="outcome">
-      if composer.plan is :ready(tune, _) { <Notes tune={tune}/> }
+      if written_tune.plan is :ready(tune, _) { <Notes tune={tune}/> }
       <p id="verdict" class.full={composer.is_full} role="status"><Verdict/></p>
     </div>
-    <small id="note-help" class.unseen={composer.solo_of(0) is none}>
+    <small id="note-help" class.unseen={not written_tune.has_notes_to_press}>
       "Press a note to hear it."
     </small>
     <small id="notation" class="muted">
@@ -74,7 +75,7 @@ view Notes(tune: Tune) {
 
 view Verdict() {
   if composer.is_full { <strong class="danger">"The tune is full. "</strong> }
-  match composer.plan {
+  match written_tune.plan {
     :blank => "Write a few notes. The leg has room for {beats_on_leg} beats."
     :unreadable(mistake) => <strong class="danger">{explain(mistake)}</strong>
     :ready(tune, made) => <Fit tune={tune} made={made}/>
@@ -82,7 +83,7 @@ view Verdict() {
 }
 
 view Fit(tune: Tune, made: Cut) {
-  is_cut = made.row == workshop.row
+  is_cut = written_tune.is_cut
   pegs = made.row.pegs.size.with_noun("peg", "pegs")
 
   if made.ran_off is some(index) {
