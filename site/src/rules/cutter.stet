@@ -138,8 +138,8 @@ pub fn cut(tune: Tune) -> Cut {
   var row = Row()
   for index, note in tune.notes {
     if not fits(note) { return Cut { row, ran_off: index } }
-    (first, limit) = (beat_place(note.start) + breath, beat_place(note.end) - breath)
-    cut_run(edit row, first, limit, gap_for(note.pitch))
+    stretch = stretch_of(note)
+    cut_run(edit row, stretch.first, stretch.last, stretch.gap)
   }
 
   Cut { row, ran_off: none }
