@@ -28,11 +28,12 @@ claim never uses Bow.lift except [
   player.rewind,
   player.play_or_stop,
   player.play_solo,
-  player.lift_for_run_up,
+  player.start_practice,
 ]
 
-// Marks and bests come only from clicks that were played.
+// Marks and bests come only from clicks that were played, after Practice had lifted the leg.
 claim never uses practice.hear except [player.advance]
+claim never uses practice.begin_try except [player.start_practice]
 claim never uses Bests.record except [practice.hear]
 
 const commands = [

@@ -1,4 +1,6 @@
 // The leg's motion. The picture, the count and the sound all come from the same list of clicks.
+// Practice is told what happens to the leg, and never moves it.
+import ../frames { on_each_frame }
 import ../rules/bow { Bow, Click }
 import ../rules/ear { Ear }
 import ../rules/pitch { steady_speed }
@@ -61,11 +63,13 @@ pub live glide_speed =
   (F64(steady_speed) * (F64(@pace) / 12.0).exp2()).round().to_int_clamped(1, leg_length)
 
 pub live position = @bow.route.position
-pub live has_caught_up = @bow.route.is_done()
 pub live now = @bow.time
 
-pub live is_keeping_time =
-  @glide_end is not none or not @has_caught_up or not @ear.recent.is_empty()
+// Until this is true, the hand is owed clicks. A lift would drop them, so a steady stroke, a
+// pressed note and Practice all wait for it.
+live has_caught_up = @bow.route.is_done()
+
+live is_keeping_time = @glide_end is not none or not @has_caught_up or not @ear.recent.is_empty()
 
 pub live sound = @ear.sound(@now)
 
@@ -120,17 +124,6 @@ pub fn rewind() {
   practice.notice(:lifted)
 }
 
-// The leg still makes the clicks that it owes.
-pub fn end_stroke() {
-  wake()
-  @stroke = :resting
-}
-
-pub fn lift_for_run_up() {
-  if not @has_caught_up { panic("a lift would drop the clicks that are owed") }
-  @bow.lift(0)
-}
-
 // Plays on from where the leg is, or from the other end if there's nothing left to play.
 pub action play_or_stop(direction: Direction) {
   restart if running
@@ -144,8 +137,7 @@ pub action play_or_stop(direction: Direction) {
   @stroke = :by_button(direction)
   practice.notice(:began_gliding)
 
-  // Lifting the leg any sooner would lose the clicks that it still owes the hand.
-  await until @bow.route.is_done()
+  await until @has_caught_up
   if @playing == direction and workshop.row.crossed(@position, direction.end).is_empty() {
     @bow.lift(if direction is :forward { start_of(workshop.row) } else { end_of(workshop.row) })
   }
@@ -164,8 +156,7 @@ pub action play_solo(pressed: Solo) {
   @stroke = :before_solo(pressed)
   practice.notice(:pressed_note(@bow.route.end()))
 
-  // As with Play, the hand gets the clicks that it's owed first.
-  await until @bow.route.is_done()
+  await until @has_caught_up
   if @stroke != :before_solo(pressed) { return }
   @bow.lift(pressed.from)
   @stroke = :by_solo(pressed)
@@ -175,17 +166,39 @@ pub action play_solo(pressed: Solo) {
   @ear.go_on_from(pressed.earlier_click_time(workshop.row, @glide_speed, @bow.time))
 }
 
+// Ends any stroke, and lifts the leg to its very start, which gives her a run-up.
+pub action start_practice() {
+  restart if running
+
+  if not practice.get_ready() { return }
+  wake()
+  @stroke = :resting
+
+  await until @has_caught_up
+  lesson = practice.awaited_lesson else return
+  if not @has_caught_up { panic("a lift would drop the clicks that are owed") }
+  @bow.lift(0)
+  practice.begin_try(lesson)
+}
+
+// The bow's clock stops in a long silence, but a pause within a note counts in full for its mark.
+// This comes before `keep_time`, so that when both start together, the frame in which that stops
+// isn't counted by both.
+task time_silences {
+  run while practice.is_under_way
+
+  await on_each_frame(milliseconds => if not @is_keeping_time {
+    practice.hear_silence(milliseconds)
+  })
+}
+
+// In milliseconds. After a stall that's any longer, the leg carries on from where it was.
+const longest_frame = 100
+
 task keep_time {
   run while @is_keeping_time
 
-  var last_frame = (await Window.next_frame()).floor()
-  loop {
-    frame = (await Window.next_frame()).floor()
-
-    // After a stall, the leg carries on from where it was.
-    advance((frame - last_frame).to_int_clamped(0, 100))
-    last_frame = frame
-  }
+  await on_each_frame(milliseconds => advance(min(milliseconds, longest_frame)))
 }
 
 fn advance(milliseconds: Size) {
@@ -201,7 +214,7 @@ fn advance(milliseconds: Size) {
 }
 
 fn move_leg(milliseconds: Size) -> List<Click> {
-  if @glide_end is some(end) and @bow.route.is_done() {
+  if @glide_end is some(end) and @has_caught_up {
     clicks = @bow.glide(workshop.row, end, @glide_speed, milliseconds)
     if @bow.route.position == end { @stroke = :resting }
     return clicks

@@ -1,12 +1,11 @@
-// The try that's under way, or how the last one ended. Once it has lifted the leg, it only watches.
+// The try that's under way, or how the last one ended. It only watches the leg, by what the
+// player tells it.
 import storage
 import ../rules/attempt { Attempt, Ending, Happening }
 import ../rules/bests { Best, Bests }
 import ../rules/bow { Click }
 import ../rules/lesson { Lesson, lesson_for, score_of }
 import ../rules/marks { Score }
-import ../rules/row { Place, leg_length }
-import ./player
 import ./workshop
 import ./written_tune
 
@@ -27,29 +26,24 @@ pub live best: Score? = if @on_leg is some(lesson) {
   none
 }
 
-// How far the firefly has flown.
-pub var flown: Place = 0
+// The lesson to try once the leg is lifted, unless something has ended the try in the meantime.
+pub live awaited_lesson: Lesson? = if @phase is :lifting { @on_leg } else { none }
 
-// The player's clock stops in a long silence. It has missed this many microseconds of the try.
-var missed = 0
+// Whether her hand has set off on a try that hasn't ended.
+pub live is_under_way = @phase is :trying(attempt) and attempt.has_moved
 
-pub action begin() {
-  restart if running
+// How many microseconds of this try have passed while the clicks' clock was stopped.
+var silence = 0
 
-  if @on_leg is none {
-    @phase = :refused
-    return
-  }
+// Returns false, and has the page say why, if the row can't be practiced.
+pub fn get_ready() -> Bool {
+  @phase = if @on_leg is none { :refused } else { :lifting }
+  @phase is :lifting
+}
 
-  player.end_stroke()
-  @phase = :lifting
-  await until player.has_caught_up
-  if @phase is :lifting and @on_leg is some(lesson) {
-    player.lift_for_run_up()
-    @phase = :trying(Attempt(lesson))
-    @flown = 0
-    @missed = 0
-  }
+pub fn begin_try(take lesson: Lesson) {
+  @phase = :trying(Attempt(lesson))
+  @silence = 0
 }
 
 pub fn notice(happening: Happening) {
@@ -60,8 +54,10 @@ pub fn notice(happening: Happening) {
   }
 }
 
+pub fn hear_silence(milliseconds: Size) { @silence += milliseconds * 1000 }
+
 pub fn hear(clicks: [Click]) {
-  timed = clicks.map(click => Click { ..click, time: click.time + @missed })
+  timed = clicks.map(click => Click { ..click, time: click.time + @silence })
   if edit @phase is :trying(attempt) and attempt.hear(timed) is some(ending) {
     if ending is :marked(notes) {
       earned = Best { row: attempt.lesson.stretches(), steady: score_of(notes).steady }
@@ -81,18 +77,5 @@ task notice_change {
     :over(:unmarked(:started_over | :work_changed)) => {}
     :refused if @on_leg is none => {}
     else => @phase = :idle
-  }
-}
-
-task fly {
-  run while @phase is :trying(attempt) and attempt.has_moved
-
-  var last_frame = (await Window.next_frame()).floor()
-  loop {
-    frame = (await Window.next_frame()).floor()
-    milliseconds = (frame - last_frame).to_int_clamped(0, Size.largest())
-    last_frame = frame
-    @flown = min(leg_length, @flown + player.glide_speed * milliseconds)
-    if not player.is_keeping_time { @missed += milliseconds * 1000 }
   }
 }

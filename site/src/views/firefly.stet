@@ -1,6 +1,29 @@
-// The guide that she follows in a try. It's drawn heading left.
+// The guide that she follows in a try. Her marks don't depend on it.
+import ../frames { on_each_frame }
+import ../rules/row { Place, leg_length }
+import ../state/player
+import ../state/practice
+import ./stage_geometry { handle_at }
 
 pub view Firefly() {
+  var flown: Place = 0
+
+  // It waits at the start until she sets off, and goes back there if Practice is pressed again.
+  task fly {
+    restart on practice.is_under_way
+
+    @flown = 0
+    if not practice.is_under_way { return }
+    await on_each_frame(milliseconds => {
+      @flown = min(leg_length, @flown + player.glide_speed * milliseconds)
+    })
+  }
+
+  <div class="guide" style.left="{handle_at(@flown)}%"><Drawing/></div>
+}
+
+// It's drawn heading left.
+view Drawing() {
   <svg class="firefly" viewBox="-32 -32 64 64" role="img" aria-label="A firefly">
     <radialGradient id="glow">
       <stop offset="0.2" stop-color="#fbff9c"/>

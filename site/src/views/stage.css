@@ -30,9 +30,6 @@
 
 .held .handle { background: var(--amber) }
 
-/* The firefly keeps above the pegs, where it hides no name and a finger doesn't cover it. */
-.guide { position: absolute; bottom: 36%; width: 68px; translate: -50% 0; pointer-events: none }
-
 .wake { position: absolute; inset: 0; display: none; place-content: center; width: 100%; background: #10262b55 }
 .wake span { padding: 12px 20px; border-radius: 99px; background: var(--amber); color: var(--ink); font-weight: 700 }
 
@@ -44,5 +41,4 @@
 @media (width < 700px) {
   #stage { aspect-ratio: var(--phone-width) / var(--stage-height) }
   .handle { top: 88%; gap: 0; padding: 5px 2px; font-size: 0.72rem }
-  .guide { width: 44px }
 }

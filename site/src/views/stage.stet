@@ -110,9 +110,7 @@ pub view Stage() {
       "Drag"
       <Icon name={icons.chevrons_right}/>
     </div>
-    if practice.phase is :trying(_) {
-      <div class="guide" style.left="{handle_at(practice.flown)}%"><Firefly/></div>
-    }
+    if practice.phase is :trying(_) { <Firefly/> }
     // A touch screen allows no sound until a finger has lifted, so a first drag would be silent.
     if player.audio is :asleep {
       <button class="plain wake" on.click={player.wake()}>

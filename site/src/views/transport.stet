@@ -1,13 +1,12 @@
 // Buttons that have the grasshopper make a steady stroke by itself, or help her to make one.
 import icons { Icon }
 import ../state/player { Direction }
-import ../state/practice
 
 pub view Transport() {
   <div class="transport">
     <PlayButton direction={:backward} label="Backward"/>
     <PlayButton direction={:forward} label="Play"/>
-    <button class="practice" on.click={practice.begin()}>
+    <button class="practice" on.click={player.start_practice()}>
       <Icon name={icons.sparkles}/>"Practice"
     </button>
     <div class="pace">
