@@ -18,7 +18,7 @@ for (const [width, height] of [[390, 844], [360, 640], [768, 1024]]) {
     };
     await tab.press("Cut a tune");
     await tab.scrollTo(foot);
-    const takeBack = await tab.middle(".marks button:nth-of-type(3)");
+    const takeBack = await tab.middle(".tune-buttons button:nth-of-type(3)");
     assert.equal(await tapOften(takeBack, 10), "C C G G A A");
     assert.equal(await tapOften(takeBack, 6), "");
 
@@ -43,7 +43,7 @@ for (const [width, height] of screens) {
     for (const change of [...tunes, ...buttons]) {
       // This is as far down as she can be, with the piano's buttons in sight.
       await tab.scrollTo(0);
-      await tab.scrollTo((await tab.box(".marks")).y);
+      await tab.scrollTo((await tab.box(".tune-buttons")).y);
       const before = await tab.boxes(".piano button");
       await (tunes.includes(change) ? tab.writeTune(change) : tab.press(change));
       const after = await tab.boxes(".piano button");

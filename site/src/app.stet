@@ -4,9 +4,9 @@ import widgets/tabs
 import ./rules/bests { Bests }
 import ./rules/bow { Bow }
 import ./speaker { Speaker, WebAudio }
-import ./state/hand
 import ./state/player
 import ./state/practice
+import ./state/toolbox
 import ./state/workshop { Step }
 import ./views/coach { Coach }
 import ./views/foot
@@ -97,7 +97,7 @@ view Workshop() {
         items={Panel.all}
         selected={@panel}
         on.select={
-          hand.finish()
+          toolbox.finish()
           @panel = value
         }
       >

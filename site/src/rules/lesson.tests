@@ -1,6 +1,6 @@
 import ./hands { Device, Waypoint, clicks_along }
 import ./helpers { lesson_of }
-import ./scores { Entry, score }
+import ./sample_tunes { Entry, write_tune }
 import ./songbook { Song }
 import ./tune { parse }
 
@@ -41,7 +41,7 @@ test "an even hand earns three stars on any tune, with any mouse and screen" (
   speed: EvenSpeed,
   rest: u8,
 ) {
-  (written, meant) = score(entries)
+  (written, meant) = write_tune(entries)
   lesson = lesson_for(parse(written)) else return
   clicks = clicks_along(lesson.row, even_stroke(lesson.row, speed, rest), device)
   expect lesson.mark(clicks) == meant

@@ -1,6 +1,6 @@
 import ./bow { Bow }
 import ./row { Row, leg_length }
-import ./scores { Entry, score }
+import ./sample_tunes { Entry, write_tune }
 import ./songbook { Song }
 import ./tune { parse }
 
@@ -22,7 +22,7 @@ test "the solos of a tune, one after another, are the clicks that Play makes" (
   entries: List<Entry>,
   speed: Speed,
 ) {
-  (written, meant) = score(entries)
+  (written, meant) = write_tune(entries)
   tune = parse(written)
   row = cut(tune).row
   played = steady_clicks(row, 0, leg_length, speed, 100)

@@ -1,4 +1,4 @@
-// The ways to change a row by hand.
+// The ways in which the bench's tools change a row.
 import ./row { Place, Row, least_gap, leg_length }
 
 // Lays pegs `gap` apart on the way from one place to another, in place of those that were there.

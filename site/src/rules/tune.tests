@@ -1,4 +1,4 @@
-import ./scores { Entry, Meant, score }
+import ./sample_tunes { Entry, Meant, write_tune }
 
 fn pitches(text: Str) -> List<Int> { parse(text).notes.map(note => Int(note.pitch)) }
 
@@ -25,7 +25,7 @@ expect timing(". C . - D") == "1-2 4-5"
 expect timing("C—D…E") == timing("C--D...E")
 
 test "any tune is read as it was meant, however it's spaced" (entries: List<Entry>) {
-  (text, meant) = score(entries, between: each(" ", "", ", ", " | "))
+  (text, meant) = write_tune(entries, between: each(" ", "", ", ", " | "))
   expect parse(text).notes
       .map(note => Meant { name: note.name, pitch: note.pitch, start: note.start, end: note.end })
     == meant

@@ -18,5 +18,5 @@
 }
 
 .aimed-note { font-size: 12px; font-weight: 700; text-anchor: middle }
-.wing-mark { fill: var(--amber) }
+.wing-arrow { fill: var(--amber) }
 .cursor { fill: #ffc65a38 }

@@ -1,6 +1,6 @@
 // Where things are on the bench, in the units of its picture, and which picture a screen gets.
 import ../rules/row { leg_length }
-import ../state/hand { Aim }
+import ../state/toolbox { Aim }
 import ./leg { nanometers_a_unit, units }
 
 // The chart's lanes go up from the lowest C's. The room between that and the row of pegs is for the

@@ -1,7 +1,7 @@
 // Aims the bench's tool by the keyboard.
 import ../rules/chart { lane_pitches, lowest_lane }
 import ../rules/row { leg_length }
-import ../state/hand { Aim }
+import ../state/toolbox { Aim }
 import ./bench_geometry { Frame }
 
 // The keyboard acts as one more pointer, with an id that no real one has.

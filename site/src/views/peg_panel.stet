@@ -2,8 +2,8 @@
 import icons { Icon }
 import ../rules/patterns { Pattern }
 import ../rules/row { Row }
-import ../state/hand { Tool }
 import ../state/player
+import ../state/toolbox { Tool }
 import ../state/workshop
 import ./bench { Bench }
 import ./bench_geometry { frame_for }
@@ -33,7 +33,11 @@ pub view PegPanel() {
     </div>
     <div class="hints">
       <p id="hint" role="status">
-        if hand.changed_nothing { <strong>{excuse(hand.tool)}</strong> } else { {hand.tool.hint} }
+        if toolbox.changed_nothing {
+          <strong>{excuse(toolbox.tool)}</strong>
+        } else {
+          {toolbox.tool.hint}
+        }
       </p>
       for tool in Tool.all {
         <span data-room-for={tool.hint}></span>
@@ -46,7 +50,7 @@ pub view PegPanel() {
 
 view FreshRows() {
   fn start_from(fresh: Row) {
-    hand.finish()
+    toolbox.finish()
     workshop.replace_row(fresh)
     player.rewind()
   }
@@ -69,7 +73,7 @@ view ToolButton(tool: Tool) {
     :spread => icons.unfold_horizontal
   }
 
-  <button aria-pressed={hand.tool == tool} on.click={hand.pick_up(tool)}>
+  <button aria-pressed={toolbox.tool == tool} on.click={toolbox.pick_up(tool)}>
     <Icon name={icon}/>
     {tool.label}
   </button>

@@ -1,7 +1,7 @@
 .piano { display: flex; flex-wrap: wrap; gap: 8px 0 }
 .octave { display: flex; flex: 3 1 18rem; height: 104px }
-.marks { display: grid; flex: 1 1 17rem; grid-template-columns: 1fr 1fr; gap: 8px; padding-inline-start: 14px }
-.marks button { height: auto; min-height: 42px }
+.tune-buttons { display: grid; flex: 1 1 17rem; grid-template-columns: 1fr 1fr; gap: 8px; padding-inline-start: 14px }
+.tune-buttons button { height: auto; min-height: 42px }
 
 .key {
   display: flex;
@@ -34,5 +34,5 @@
 .key:active { translate: 0 2px }
 
 @media (width < 1000px) {
-  .marks { flex-basis: 100%; padding: 0 }
+  .tune-buttons { flex-basis: 100%; padding: 0 }
 }

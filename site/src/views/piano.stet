@@ -12,7 +12,7 @@ pub view Piano() {
         for step in 0..12 { <PianoKey pitch={octave * 12 + step}/> }
       </div>
     }
-    <div class="marks">
+    <div class="tune-buttons">
       <button on.click={composer.append("-")}>"Hold"</button>
       <button on.click={composer.append(".")}>"Rest"</button>
       <button on.click={composer.take_back()}><Icon name={icons.delete}/>"Take back"</button>

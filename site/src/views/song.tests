@@ -11,7 +11,7 @@ test "the song draws a later, higher note to the right and above, in its own col
   c = points(tab, `.song path[stroke^="hsl(2 "]`)[0]
   g = points(tab, `.song path[stroke^="hsl(178 "]`)[0]
   expect g.0 > c.0 and g.1 < c.1
-  expect points(tab, ".wing-mark")[0].0.is_near(100.0 + F64(slid(tab)), 0.6)
+  expect points(tab, ".wing-arrow")[0].0.is_near(100.0 + F64(slid(tab)), 0.6)
 }
 
 test "all of the song shows, in front of the glass, even on a phone" {

@@ -2,7 +2,7 @@
 .writing input { flex: 100 1 18rem; width: auto; min-height: 44px; font-size: 1.15rem; font-weight: 600; word-spacing: 0.15em }
 .writing button { flex: 1 0 auto; min-height: 44px }
 
-.outcome { display: flex; flex-wrap: wrap; align-items: center; gap: 12px 16px; min-height: 46px }
+.preview { display: flex; flex-wrap: wrap; align-items: center; gap: 12px 16px; min-height: 46px }
 #verdict { margin: 0 }
 
 /* A full tune's notes would push the message off the screen. */

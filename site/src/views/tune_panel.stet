@@ -46,7 +46,7 @@ pub view TunePanel() {
         "Cut the pegs"
       </button>
     </form>
-    <div class="outcome">
+    <div class="preview">
       if written_tune.plan is :ready(tune, _) { <Notes tune={tune}/> }
       <p id="verdict" class.full={composer.is_full} role="status"><Verdict/></p>
     </div>

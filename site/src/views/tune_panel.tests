@@ -1,5 +1,5 @@
 import test_tabs { BrowserTab, css, wait }
-import ../rules/scores { Entry, score }
+import ../rules/sample_tunes { Entry, write_tune }
 import ../speaker { Speaker }
 import ../steps {
   Listener, notes_on_leg, open_on_saved, open_tune_panel, played, points, slid, text_of,
@@ -38,7 +38,7 @@ test "whatever a tune ends with, the page names the first note past beat 16, if 
 ) {
   set_time_limit(120s)
   opening = Entry { rests: 2, letter: :c, accidental: :natural, is_high: false, holds: 2 }
-  (text, notes) = score(List.filled(2, opening) + ending)
+  (text, notes) = write_tune(List.filled(2, opening) + ending)
   tab = open_tune_panel()
   tab.store(:unsent, "fiddle-tune", "\"{text}\"")
   expect tab.texts(css(".ran-off")) == notes.filter(note => note.end > 16).map(note => note.name)

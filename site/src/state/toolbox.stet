@@ -1,4 +1,4 @@
-// The tool that's in hand, and the gesture that's being made with it.
+// The bench's tools, the one that she has picked, and the gesture that's being made with it.
 import ../rules/chart { gap_at }
 import ../rules/row { Place, Row }
 import ../rules/tools { crowd, draw, pluck }

@@ -24,7 +24,7 @@ pub data Entry { rests: Beats, letter: Letter, accidental: Accidental, is_high: 
 pub data Meant { name: Text, pitch: Int, start: Int, end: Int }
 
 // Gives the text to type and the notes that it means, leaving out any that's below C or above B'.
-pub fn score(entries: [Entry], between: Str = " ") -> (Text, List<Meant>) {
+pub fn write_tune(entries: [Entry], between: Str = " ") -> (Text, List<Meant>) {
   var beats = List<Text>(), notes = List<Meant>()
   for entry in entries {
     (tick, octave) = if entry.is_high { ("'", 12) } else { ("", 0) }
